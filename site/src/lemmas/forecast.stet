@@ -1,0 +1,120 @@
+// A forecast made for one layout of awnings also puts limits on the routes under another, `actual`.
+part of forecast
+
+spec fn is_best_way(
+  district: District,
+  awnings: [Bool],
+  goal: Goal,
+  ways: [Way?],
+  from: Int,
+  best: Way?,
+) -> Bool {
+  require district.has(from), awnings.size == district.lots.size, ways.size == awnings.size
+
+  wet = soaking_after(goal, district.lots[from])
+    else return is_best_step(district, awnings, ways, from, best)
+  best is some(way) and way.wet == wet
+}
+
+// It's one step and then that neighbor's way, and no other neighbor offers a drier one.
+spec fn is_best_step(
+  district: District,
+  awnings: [Bool],
+  ways: [Way?],
+  from: Int,
+  best: Way?,
+) -> Bool {
+  require district.has(from), awnings.size == district.lots.size, ways.size == awnings.size
+
+  is_real = best is none
+    or (best is some(way)
+      and district.has(way.next)
+      and is_step(district, from, way.next)
+      and ways[way.next] is some(rest)
+      and way.wet == district.rain_on(way.next, awnings) + rest.wet
+      and way.steps == rest.steps + 1)
+
+  is_real and every direction: Direction {
+    if district.step(from, direction) is some(next) and ways[next] is some(other) {
+      best is some(found) and found.wet <= district.rain_on(next, awnings) + other.wet
+    }
+  }
+}
+
+// Stopping at a person is only sound if their number is right.
+spec fn can_be_trusted(forecast: Forecast, actual: [Bool]) -> Bool {
+  actual.size == forecast.awnings.size
+    and (forecast.goal == :station or numbers_fit(forecast.district, actual))
+}
+
+// With these awnings or more, following the forecast gets you home no wetter than it says.
+proof fn some_route_is_as_dry(forecast: Forecast, actual: [Bool], from: Int) {
+  require forecast.district.has(from), can_be_trusted(forecast, actual)
+  require every cell in 0..actual.size { actual[cell] or not forecast.awnings[cell] }
+  claim if forecast.ways[from] is some(way) {
+    can_get_home(forecast.district, actual, from, way.wet)
+  }
+
+  decreases forecast.ways[from]?.steps else 0
+
+  district = forecast.district
+  way = forecast.ways[from] else return
+  if district.lots[from] == :station {
+    prove is_route(district, from, []) and soaking(district, actual, []) == 0
+  } else if soaking_after(forecast.goal, district.lots[from]) is none {
+    some_route_is_as_dry(forecast, actual, way.next)
+    step_then_go_on(district, actual, from, way.next, forecast.ways[way.next]?.wet else 0)
+  }
+}
+
+proof fn step_then_go_on(district: District, awnings: [Bool], from: Int, next: Int, limit: Int) {
+  require awnings.size == district.lots.size, is_step(district, from, next)
+  require can_get_home(district, awnings, next, limit)
+  claim can_get_home(district, awnings, from, district.rain_on(next, awnings) + limit)
+
+  prove every rest: Cells {
+    if is_route(district, next, rest.cells) and soaking(district, awnings, rest.cells) <= limit {
+      can_get_home(district, awnings, from, district.rain_on(next, awnings) + limit)
+    }
+  } by {
+    prove ([next] + rest.cells)[1..] == rest.cells
+    prove is_route(district, from, [next] + rest.cells)
+    prove soaking(district, awnings, [next] + rest.cells) <= district.rain_on(next, awnings) + limit
+  }
+}
+
+// With these awnings or fewer, every route is at least as wet as the forecast says.
+proof fn no_route_is_drier(forecast: Forecast, actual: [Bool], from: Int) {
+  require forecast.district.has(from), can_be_trusted(forecast, actual)
+  require every cell in 0..actual.size { forecast.awnings[cell] or not actual[cell] }
+  claim every route: Cells {
+    if is_route(forecast.district, from, route.cells) {
+      forecast.ways[from] is some(way)
+        and way.wet <= soaking(forecast.district, actual, route.cells)
+    }
+  } by {
+    route_is_no_drier(forecast, actual, from, route.cells)
+  }
+}
+
+proof fn route_is_no_drier(forecast: Forecast, actual: [Bool], from: Int, route: [Size]) {
+  require is_route(forecast.district, from, route), can_be_trusted(forecast, actual)
+  require every cell in 0..actual.size { forecast.awnings[cell] or not actual[cell] }
+  claim forecast.ways[from] is some(way) and way.wet <= soaking(forecast.district, actual, route)
+  decreases route.size
+
+  district = forecast.district
+  if district.lots[from] == :station { return }
+  if soaking_after(forecast.goal, district.lots[from]) is some(number) {
+    route_gets_home(district, actual, from, Cells { cells: route }, number - 1)
+  } else {
+    route_is_no_drier(forecast, actual, route[0], route[1..])
+  }
+}
+
+proof fn route_gets_home(district: District, awnings: [Bool], from: Int, route: Cells, limit: Int) {
+  require awnings.size == district.lots.size, is_route(district, from, route.cells)
+  claim if soaking(district, awnings, route.cells) <= limit {
+    can_get_home(district, awnings, from, limit)
+  }
+}
