@@ -1,6 +1,8 @@
 // Finds the driest way home from every cell, for one layout of awnings.
 import ./district { Direction, District, Lot }
-import ./routes { Cells, can_get_home, is_least_soaking, is_route, is_step, numbers_fit, soaking }
+import ./routes {
+  Cells, can_get_home, includes, is_least_soaking, is_route, is_step, numbers_fit, soaking,
+}
 
 part lemmas/forecast
 
@@ -71,6 +73,33 @@ pub fn Forecast.driest_route(self, from: Int) -> List<Int>? {
   way = try @ways[from]
   if @district.lots[from] == :station { return [] }
   [way.next] + try @driest_route(way.next)
+}
+
+// A person's soaking, judged by their first step and so not by their own number. It's a limit for
+// other layouts too: with more awnings they do no worse, and with fewer they do no better.
+pub fn Forecast.soaking_of_person(self, from: Int) -> Int {
+  require @district.has(from), @district.lots[from] is :person(_)
+  claim every actual: [Bool] {
+    if can_be_trusted(self, actual) and includes(actual, @awnings) {
+      can_get_home(@district, actual, from, result)
+    }
+  }
+
+  claim every actual: [Bool] {
+    if can_be_trusted(self, actual) and includes(@awnings, actual) {
+      not can_get_home(@district, actual, from, result - 1)
+    }
+  }
+
+  way = best_step(@district, @awnings, @ways, from) else panic("someone is walled in")
+  proof step_sets_limits(self, from, way)
+  way.wet
+}
+
+// Stopping at a person is only sound if their number is right.
+pub spec fn can_be_trusted(forecast: Forecast, actual: [Bool]) -> Bool {
+  actual.size == forecast.awnings.size
+    and (forecast.goal == :station or numbers_fit(forecast.district, actual))
 }
 
 // How much wetter someone gets after reaching this lot, if that's known without walking on.

@@ -45,6 +45,11 @@ pub spec fn is_least_soaking(district: District, awnings: [Bool], from: Int, num
     and not can_get_home(district, awnings, from, number - 1)
 }
 
+// Whether the first layout has every awning that the second has.
+pub spec fn includes(more: [Bool], fewer: [Bool]) -> Bool {
+  more.size == fewer.size and every cell in 0..more.size { more[cell] or not fewer[cell] }
+}
+
 pub spec fn numbers_fit(district: District, awnings: [Bool]) -> Bool {
   require awnings.size == district.lots.size
 

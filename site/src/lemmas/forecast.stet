@@ -41,16 +41,10 @@ spec fn is_best_step(
   }
 }
 
-// Stopping at a person is only sound if their number is right.
-spec fn can_be_trusted(forecast: Forecast, actual: [Bool]) -> Bool {
-  actual.size == forecast.awnings.size
-    and (forecast.goal == :station or numbers_fit(forecast.district, actual))
-}
-
 // With these awnings or more, following the forecast gets you home no wetter than it says.
 proof fn some_route_is_as_dry(forecast: Forecast, actual: [Bool], from: Int) {
   require forecast.district.has(from), can_be_trusted(forecast, actual)
-  require every cell in 0..actual.size { actual[cell] or not forecast.awnings[cell] }
+  require includes(actual, forecast.awnings)
   claim if forecast.ways[from] is some(way) {
     can_get_home(forecast.district, actual, from, way.wet)
   }
@@ -86,7 +80,7 @@ proof fn step_then_go_on(district: District, awnings: [Bool], from: Int, next: I
 // With these awnings or fewer, every route is at least as wet as the forecast says.
 proof fn no_route_is_drier(forecast: Forecast, actual: [Bool], from: Int) {
   require forecast.district.has(from), can_be_trusted(forecast, actual)
-  require every cell in 0..actual.size { forecast.awnings[cell] or not actual[cell] }
+  require includes(forecast.awnings, actual)
   claim every route: Cells {
     if is_route(forecast.district, from, route.cells) {
       forecast.ways[from] is some(way)
@@ -99,7 +93,7 @@ proof fn no_route_is_drier(forecast: Forecast, actual: [Bool], from: Int) {
 
 proof fn route_is_no_drier(forecast: Forecast, actual: [Bool], from: Int, route: [Size]) {
   require is_route(forecast.district, from, route), can_be_trusted(forecast, actual)
-  require every cell in 0..actual.size { forecast.awnings[cell] or not actual[cell] }
+  require includes(forecast.awnings, actual)
   claim forecast.ways[from] is some(way) and way.wet <= soaking(forecast.district, actual, route)
   decreases route.size
 
@@ -116,5 +110,50 @@ proof fn route_gets_home(district: District, awnings: [Bool], from: Int, route: 
   require awnings.size == district.lots.size, is_route(district, from, route.cells)
   claim if soaking(district, awnings, route.cells) <= limit {
     can_get_home(district, awnings, from, limit)
+  }
+}
+
+proof fn step_sets_limits(forecast: Forecast, from: Int, way: Way) {
+  require forecast.district.has(from), forecast.district.lots[from] != :station
+  require is_best_step(forecast.district, forecast.awnings, forecast.ways, from, way)
+  claim every actual: [Bool] {
+    if can_be_trusted(forecast, actual) and includes(actual, forecast.awnings) {
+      can_get_home(forecast.district, actual, from, way.wet)
+    }
+  } by {
+    step_is_as_dry(forecast, actual, from, way)
+  }
+
+  claim every actual: [Bool] {
+    if can_be_trusted(forecast, actual) and includes(forecast.awnings, actual) {
+      not can_get_home(forecast.district, actual, from, way.wet - 1)
+    }
+  } by {
+    no_step_is_drier(forecast, actual, from, way)
+  }
+}
+
+proof fn step_is_as_dry(forecast: Forecast, actual: [Bool], from: Int, way: Way) {
+  require forecast.district.has(from), can_be_trusted(forecast, actual)
+  require is_best_step(forecast.district, forecast.awnings, forecast.ways, from, way)
+  require includes(actual, forecast.awnings)
+  claim can_get_home(forecast.district, actual, from, way.wet)
+
+  some_route_is_as_dry(forecast, actual, way.next)
+  step_then_go_on(forecast.district, actual, from, way.next, forecast.ways[way.next]?.wet else 0)
+}
+
+proof fn no_step_is_drier(forecast: Forecast, actual: [Bool], from: Int, way: Way) {
+  require forecast.district.has(from), can_be_trusted(forecast, actual)
+  require is_best_step(forecast.district, forecast.awnings, forecast.ways, from, way)
+  require includes(forecast.awnings, actual), forecast.district.lots[from] != :station
+  claim not can_get_home(forecast.district, actual, from, way.wet - 1)
+
+  prove every route: Cells {
+    if is_route(forecast.district, from, route.cells) {
+      way.wet <= soaking(forecast.district, actual, route.cells)
+    }
+  } by {
+    route_is_no_drier(forecast, actual, route.cells[0], route.cells[1..])
   }
 }

@@ -1,0 +1,99 @@
+// Judges each clue against the player's marks.
+import ./district { District, Sign }
+import ./forecast { Forecast, Goal }
+import ./marks { Mark, can_become, fewest_awnings, most_awnings }
+import ./routes { is_least_soaking, numbers_fit }
+
+// The rules of the puzzle.
+pub spec fn is_solution(district: District, awnings: [Bool]) -> Bool {
+  awnings.size == district.lots.size
+    and every cell, lot in district.lots { lot == :paving or not awnings[cell] }
+    and every sign in district.signs { district.awnings_on(sign.street, awnings) == sign.awnings }
+    and numbers_fit(district, awnings)
+}
+
+// What a clue asks for, and the range that the marks still leave for it.
+pub data Reading { wanted: Int, low: Int, high: Int }
+
+// The page draws a broken clue in red. One that's met holds however the rest is decided.
+pub type Verdict = broken | possible | met
+
+pub fn Reading.verdict(self) -> Verdict {
+  claim (result == :broken) == not (@low <= @wanted <= @high)
+  claim (result == :met) == (@low == @wanted and @high == @wanted)
+
+  if @wanted < @low or @wanted > @high { return :broken }
+  if @low == @high { :met } else { :possible }
+}
+
+// The two extremes that some marks allow: every undecided cell covered, and every one open.
+pub type Outlook {
+  pub readonly district: District,
+  pub readonly marks: List<Mark>,
+  pub readonly best: Forecast,
+  pub readonly worst: Forecast,
+}
+  claim @marks.size == @district.lots.size and @best.goal == @worst.goal
+  claim @best.district == @district and @best.awnings == most_awnings(@district, @marks)
+  claim @worst.district == @district and @worst.awnings == fewest_awnings(@district, @marks)
+
+pub fn Outlook.new(district: District, marks: [Mark], goal: Goal = :station) -> Outlook {
+  require marks.size == district.lots.size
+  claim result.district == district and result.marks == marks and result.best.goal == goal
+
+  best = Forecast(district, most_awnings(district, marks), goal)
+  worst = Forecast(district, fewest_awnings(district, marks), goal)
+  Outlook { district, marks, best, worst }
+}
+
+pub fn Outlook.read_person(self, cell: Int) -> Reading {
+  require @district.has(cell)
+  claim @district.lots[cell] is :person(shown) and result.wanted == shown
+  claim if @best.goal == :station {
+    is_least_soaking(@district, most_awnings(@district, @marks), cell, result.low)
+      and is_least_soaking(@district, fewest_awnings(@district, @marks), cell, result.high)
+  }
+
+  // A player who has made no mistake is never told that they have.
+  claim every answer: [Bool] {
+    if @allows(answer) { result.verdict() != :broken }
+  }
+
+  :person(number) = @district.lots[cell] else panic("nobody stands here")
+  Reading {
+    wanted: number,
+    low: @best.soaking_of_person(cell),
+    high: @worst.soaking_of_person(cell),
+  }
+}
+
+pub fn Outlook.read_sign(self, sign: Sign) -> Reading {
+  claim every answer: [Bool] {
+    if @district.signs.has(sign) and @allows(answer) { result.verdict() != :broken }
+  }
+
+  Reading {
+    wanted: sign.awnings,
+    low: @district.awnings_on(sign.street, @worst.awnings),
+    high: @district.awnings_on(sign.street, @best.awnings),
+  }
+}
+
+// Whether this is a solution that the marks haven't ruled out.
+pub spec fn Outlook.allows(self, answer: [Bool]) -> Bool {
+  is_solution(@district, answer) and can_become(@district, @marks, answer)
+}
+
+// Whether the awnings that are marked solve the puzzle. There's no need to mark the open cells.
+pub fn is_solved(district: District, marks: [Mark]) -> Bool {
+  require marks.size == district.lots.size
+  claim result == is_solution(district, fewest_awnings(district, marks))
+
+  awnings = fewest_awnings(district, marks)
+  forecast = Forecast(district, awnings)
+  for cell, lot in district.lots {
+    if lot is :person(number) and forecast.least_soaking(cell) != number { return false }
+  }
+
+  district.signs.all(sign => district.awnings_on(sign.street, awnings) == sign.awnings)
+}

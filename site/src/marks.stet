@@ -1,0 +1,31 @@
+// What the player has decided so far. There's a mark for every cell, but only those on paving
+// count.
+import ./district { District }
+import ./routes { includes }
+
+pub type Mark = undecided | awning | open
+
+pub fn blank_marks(district: District) -> List<Mark> {
+  List.filled(district.lots.size, Mark.undecided)
+}
+
+// The layout in which every undecided cell is covered.
+pub fn most_awnings(district: District, marks: [Mark]) -> List<Bool> {
+  require marks.size == district.lots.size
+
+  List.filled_by(marks.size, cell => district.lots[cell] == :paving and marks[cell] != :open)
+}
+
+// The layout in which every undecided cell is open.
+pub fn fewest_awnings(district: District, marks: [Mark]) -> List<Bool> {
+  require marks.size == district.lots.size
+
+  List.filled_by(marks.size, cell => district.lots[cell] == :paving and marks[cell] == :awning)
+}
+
+// Whether the player could reach this layout without taking back a mark.
+pub spec fn can_become(district: District, marks: [Mark], awnings: [Bool]) -> Bool {
+  marks.size == district.lots.size
+    and includes(most_awnings(district, marks), awnings)
+    and includes(awnings, fewest_awnings(district, marks))
+}
