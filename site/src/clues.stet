@@ -12,6 +12,13 @@ pub spec fn is_solution(district: District, awnings: [Bool]) -> Bool {
     and numbers_fit(district, awnings)
 }
 
+// Whether some mark has to be taken back, since no solution has them all.
+pub spec fn is_dead_end(district: District, marks: [Mark]) -> Bool {
+  not any answer: [Bool] {
+    is_solution(district, answer) and can_become(district, marks, answer)
+  }
+}
+
 // What a clue asks for, and the range that the marks still leave for it.
 pub data Reading { wanted: Int, low: Int, high: Int }
 
@@ -55,9 +62,7 @@ pub fn Outlook.read_person(self, cell: Int) -> Reading {
   }
 
   // A player who has made no mistake is never told that they have.
-  claim every answer: [Bool] {
-    if @allows(answer) { result.verdict() != :broken }
-  }
+  claim if result.verdict() == :broken { is_dead_end(@district, @marks) }
 
   :person(number) = @district.lots[cell] else panic("nobody stands here")
   Reading {
@@ -67,21 +72,15 @@ pub fn Outlook.read_person(self, cell: Int) -> Reading {
   }
 }
 
-pub fn Outlook.read_sign(self, sign: Sign) -> Reading {
-  claim every answer: [Bool] {
-    if @district.signs.has(sign) and @allows(answer) { result.verdict() != :broken }
-  }
+pub fn read_sign(district: District, marks: [Mark], sign: Sign) -> Reading {
+  require marks.size == district.lots.size
+  claim if district.signs.has(sign) and result.verdict() == :broken { is_dead_end(district, marks) }
 
   Reading {
     wanted: sign.awnings,
-    low: @district.awnings_on(sign.street, @worst.awnings),
-    high: @district.awnings_on(sign.street, @best.awnings),
+    low: district.awnings_on(sign.street, fewest_awnings(district, marks)),
+    high: district.awnings_on(sign.street, most_awnings(district, marks)),
   }
-}
-
-// Whether this is a solution that the marks haven't ruled out.
-pub spec fn Outlook.allows(self, answer: [Bool]) -> Bool {
-  is_solution(@district, answer) and can_become(@district, @marks, answer)
 }
 
 // Whether the awnings that are marked solve the puzzle. There's no need to mark the open cells.

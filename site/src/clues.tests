@@ -36,7 +36,7 @@ test "a sign is broken by too many awnings, or by too little room for them" {
     (".../.../AAA", :broken),
     (".../.../oo.", :broken),
   ] {
-    expect Outlook(ring, marks_from(picture)).read_sign(ring.signs[0]).verdict() == verdict
+    expect read_sign(ring, marks_from(picture), ring.signs[0]).verdict() == verdict
   }
 }
 

@@ -1,0 +1,30 @@
+import ./clues { is_solution, is_solved }
+import ./district { District }
+import ./marks { Mark, blank_marks, fewest_awnings, most_awnings }
+import ./solver { Method, deduce_all }
+
+// A district that has exactly one solution. The page only ever plays one of these.
+pub type Puzzle { pub readonly district: District, pub readonly answer: List<Bool> }
+  claim is_solution(@district, @answer)
+  claim every other: [Bool] {
+    if is_solution(@district, other) { other == @answer }
+  }
+
+// Gives none unless the district can be solved without guessing.
+pub fn Puzzle.of(district: District) -> Puzzle? {
+  claim if result is some(puzzle) { puzzle.district == district }
+
+  var marks = blank_marks(district)
+  deduce_all(district, edit marks, Method.all)
+  answer = fewest_awnings(district, marks)
+  if answer != most_awnings(district, marks) or not is_solved(district, marks) { return none }
+  Puzzle { district, answer }
+}
+
+// The cells whose marks are wrong.
+pub fn Puzzle.mistakes(self, marks: [Mark]) -> List<Int> {
+  require marks.size == @answer.size
+
+  @district.cells()
+    .filter(cell => marks[cell] == if @answer[cell] { Mark.open } else { Mark.awning })
+}
