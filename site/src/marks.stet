@@ -9,6 +9,10 @@ pub fn blank_marks(district: District) -> List<Mark> {
   List.filled(district.lots.size, Mark.undecided)
 }
 
+pub fn count_undecided(district: District, marks: [Mark]) -> Int {
+  district.cells().count(cell => district.lots[cell] == :paving and marks[cell] == :undecided)
+}
+
 // The layout in which every undecided cell is covered.
 pub fn most_awnings(district: District, marks: [Mark]) -> List<Bool> {
   require marks.size == district.lots.size

@@ -1,0 +1,25 @@
+import ./puzzle { Puzzle }
+import ./sketch { district_from }
+
+test "every small district is a puzzle" (number: u32) {
+  var rng = random.new(number)
+  expect Puzzle.of(draft(:drizzle, edit rng)) is not none
+}
+
+test "each weather gives a puzzle of its size, with people, and signs on only some streets" {
+  set_time_limit(120s)
+  weather = each(Weather.all)
+  district = generate(weather, 1)
+  expect Puzzle.of(district) is not none
+  expect district.side == weather.side
+  expect district.lots.count(lot => lot == :station) == 1
+  expect district.lots.count(lot => lot is :person(_)) >= 3
+  expect 1 <= district.signs.size < 2 * district.side
+}
+
+// People have links to these and marks saved on them, so a change to the generator has a cost.
+test "a number always gives the same district" {
+  first = district_from("# 3 3 # . / . 2 . . . / . . . . S / . 2 . . # / 2 . . 2 .")
+  expect generate(:drizzle, 1).lots == first.lots
+  expect generate(:drizzle, 2) != generate(:drizzle, 1)
+}
