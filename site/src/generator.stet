@@ -40,13 +40,11 @@ fn draft(weather: Weather, edit rng: Rng) -> District {
   district
 }
 
-// A station at the edge, and some buildings, which never wall a cell in.
+// A station in the bottom row, beside the railway, and some buildings, which never wall a cell in.
 fn street_plan(weather: Weather, edit rng: Rng) -> District {
   side = weather.side
   var district = District { side, lots: List.filled(side * side, Lot.paving), signs: [] }
-  along = rng.below(side)
-  edges = [along, along * side, along * side + side - 1, (side - 1) * side + along]
-  district.lots[edges[rng.below(edges.size)]] = :station
+  district.lots[(side - 1) * side + rng.below(side)] = :station
   for cell in shuffled_cells(district, edit rng) {
     if district.lots[cell] == :station { continue }
     if district.lots.count(lot => lot == :building) == weather.buildings { break }

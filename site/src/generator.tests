@@ -19,7 +19,7 @@ test "each weather gives a puzzle of its size, with people, and signs on only so
 
 // People have links to these and marks saved on them, so a change to the generator has a cost.
 test "a number always gives the same district" {
-  first = district_from("# 3 3 # . / . 2 . . . / . . . . S / . 2 . . # / 2 . . 2 .")
+  first = district_from(". . . . 3 / . # 1 . . / . . . . 2 / 1 1 . . # / # 1 . S .")
   expect generate(:drizzle, 1).lots == first.lots
   expect generate(:drizzle, 2) != generate(:drizzle, 1)
 }
