@@ -1,0 +1,5 @@
+.board { position: relative; user-select: none; -webkit-user-select: none }
+
+svg { display: block; width: 100%; overflow: visible; font-weight: 700; text-anchor: middle }
+svg :global(text) { dominant-baseline: central }
+.curb { fill: var(--ink) }

@@ -1,0 +1,16 @@
+import ./game
+import ./geometry { cell_size, margin }
+import ./map { Signs, Tiles }
+
+pub view Board() {
+  live span = game.district.side * cell_size
+  live width = margin + @span
+
+  <div class="board">
+    <svg viewBox="{-margin} {-margin} {@width} {@width}" role="group" aria-label="Street signs">
+      <rect class="curb" x="-4" y="-4" width={@span + 8} height={@span + 8} rx="14"/>
+      <Signs outlook={game.outlook}/>
+      <Tiles outlook={game.outlook}/>
+    </svg>
+  </div>
+}

@@ -1,0 +1,19 @@
+// Where things are in the map's drawing, whose origin is the first cell's top left corner.
+import ./district { District }
+
+pub const cell_size = 100
+
+// The room above and to the left of the cells, for the signs.
+pub const margin = 62
+
+pub fn middle_of(index: Int) -> Int { index * cell_size + cell_size / 2 }
+
+pub fn center(district: District, cell: Int) -> (Int, Int) {
+  (middle_of(district.column(cell)), middle_of(district.row(cell)))
+}
+
+// An SVG transform that puts a picture on this cell.
+pub fn move_to(district: District, cell: Int) -> Text {
+  (x, y) = center(district, cell)
+  "translate({x} {y})"
+}

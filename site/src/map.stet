@@ -1,0 +1,62 @@
+// The district as it stands: its cells, and the signs round its edge.
+import ./clues { Outlook, read_sign }
+import ./district { Street }
+import ./geometry { margin, middle_of, move_to }
+import ./names { street_initial, street_name }
+import ./person { Person }
+import ./scenery { Awning, Building, Cobbles, Ground, Puddle, Station }
+
+pub view Tiles(outlook: Outlook) {
+  for cell, lot in outlook.district.lots key cell {
+    <g class="tile" data-cell={cell} transform={move_to(outlook.district, cell)} aria-hidden="true">
+      match lot {
+        :building => <Building variety={cell}/>
+        :station => <Station/>
+        :person(number) => {
+          <Ground class="spot"/>
+          <Person number={number} variety={cell} verdict={outlook.read_person(cell).verdict()}/>
+        }
+        :paving => match outlook.marks[cell] {
+          :undecided => <Cobbles/>
+          :awning => <Awning/>
+          :open => <Puddle/>
+        }
+      }
+    </g>
+  }
+}
+
+pub view Signs(outlook: Outlook) {
+  for index in 0..outlook.district.side {
+    <StreetEnd outlook={outlook} street={:column(index)} x={middle_of(index)} y={-margin / 2}/>
+  }
+  for index in 0..outlook.district.side {
+    <StreetEnd outlook={outlook} street={:row(index)} x={-margin / 2} y={middle_of(index)}/>
+  }
+}
+
+// A street's sign if it has one, and otherwise just its initial.
+view StreetEnd(outlook: Outlook, street: Street, x: Int, y: Int) {
+  if outlook.district.signs.first_where(it => it.street == street) is some(sign) {
+    reading = read_sign(outlook.district, outlook.marks, sign)
+    summary = "{street_name(street)} has {sign.awnings.with_noun("awning", "awnings")}. You've marked {reading.low}."
+    <g
+      class="sign"
+      data-verdict={reading.verdict().name}
+      transform="translate({x} {y})"
+      role="img"
+      aria-label={summary}
+      data-tip={summary}
+    >
+      <rect x="-22" y="-22" width="44" height="48" rx="6"/>
+      <path
+        class="cloth"
+        d="M-21-27h42l4 10a5 5 0 0 1-10 0a5 5 0 0 1-10 0a5 5 0 0 1-10 0a5 5 0 0 1-10 0a5 5 0 0 1-10 0z"
+      />
+      <path class="stripes" d="M-13-27h9l-1 10a5 5 0 0 1-10 0zM4-27h9l2 10a5 5 0 0 1-10 0z"/>
+      <text y="8">{sign.awnings}</text>
+    </g>
+  } else {
+    <text class="initial" x={x} y={y} aria-hidden="true">{street_initial(street)}</text>
+  }
+}

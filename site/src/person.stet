@@ -1,0 +1,33 @@
+import ./clues { Verdict }
+
+// Someone in a drop-shaped raincoat, with a number on it. A badge backs up the coat's color.
+pub view Person(number: Int, variety: Int, verdict: Verdict = :possible) {
+  <g class="person" data-verdict={verdict.name}>
+    <path class="legs" d="M-9 32v11h-5M9 32v11h5"/>
+    <path class="coat" d="M0-26C12-14 28-2 28 14C28 29 15 36 0 36S-28 29-28 14C-28-2-12-14 0-26z"/>
+    <g transform="translate(0 -25)"><Head variety={variety}/></g>
+    <text y="13">{number}</text>
+    if verdict != :possible {
+      <g class="stamp" transform="translate(32 -31)">
+        <circle r="11"/>
+        <path d={if verdict == :met { "M-5 0l4 4l6-8" } else { "M0-6v6m0 5v.5" }}/>
+      </g>
+    }
+  </g>
+}
+
+const hats: List<Text> = [
+  "M-18-3l6-4q1-12 12-12t12 12l6 4z",
+  "M-13-4q0-15 13-15t13 11h8v4z",
+  "M-14-3q0-12 10-14a4.5 4.5 0 1 1 8 0q10 2 10 14z",
+  "M-18-3v-4h7v-13h22v13h7v4z",
+]
+
+pub view Head(variety: Int) {
+  <circle class="skin-{variety % 3}" r="13"/>
+  <path class="eyes" d="M-5 2v1M5 2v1"/>
+  <path class="hat" d={hats[variety % hats.size]} fill="hsl({hue(variety)} 85% 74%)"/>
+}
+
+// Each person's own color. The hues are far apart for near numbers, and none of them is red.
+pub fn hue(variety: Int) -> Int { 40 + variety * 67 % 280 }
