@@ -1,4 +1,5 @@
-import test_tabs { css, open_tab }
+import test_tabs { css, open_blank_tab, open_tab }
+import ./playing { cell, click_cells, drawing }
 
 with test_tabs
 
@@ -8,4 +9,83 @@ test "the first visit draws the first lesson" {
   expect tab.count(css("[data-cell='14'] .station")) == 1
   expect tab.attribute(css("[data-cell='14']"), "transform") == "translate(250 350)"
   expect tab.texts(css(".tile .person text")) == ["0", "3"]
+}
+
+test "a number turns red only once it's out of range, and recovers" {
+  tab = open_tab("/")
+  expect drawing(tab) == "p#p./.##./..../##S#"
+  click_cells(tab, "D1")
+  expect drawing(tab) == "p#pA/.##./..../##S#"
+  click_cells(tab, "D2")
+  expect drawing(tab) == "p#!A/.##A/..../##S#"
+  expect tab.texts(css(".standing")) == ["5 cells undecided, 1 clue broken"]
+  expect tab.is_visible("C1: Bo, number 3, broken")
+  click_cells(tab, "D2")
+  tab.right_click(cell("A2"))
+  expect drawing(tab) == "!#pA/o##o/..../##S#"
+}
+
+test "the right awnings solve the map, which then takes no more marks" {
+  tab = open_tab("/")
+  click_cells(tab, "A2 A3 B3")
+  expect tab.texts(css(".standing")) == ["4 cells undecided"]
+  click_cells(tab, "C3 D1 A2")
+  expect tab.texts(css(".standing")) == ["Solved"]
+  expect drawing(tab) == "+#+o/A##o/AAAo/##S#"
+}
+
+test "the brush, undo, redo and starting over work by button and by key" {
+  tab = open_tab("/")
+  expect tab.is_disabled("Undo") and tab.is_disabled("Redo") and tab.is_disabled("Start over")
+  tab.click("Open")
+  click_cells(tab, "D1 B1")
+  tab.press("s")
+  click_cells(tab, "A2")
+  tab.click("Start over")
+  expect drawing(tab) == "p#p./.##./..../##S#"
+  tab.click("Undo")
+  tab.press("ctrl+z")
+  expect drawing(tab) == "p#po/.##./..../##S#"
+  tab.click("Redo")
+  expect drawing(tab) == "p#po/A##./..../##S#"
+}
+
+test "the map can be played by keys alone, and the arrows stop at its edge" {
+  tab = open_tab("/")
+  tab.focus(cell("A1"))
+  for key in [
+    "left", "down", "enter", "down", "a", "right", "o", "backspace", "right", "right", "right", "o",
+  ] {
+    tab.press(key)
+  }
+
+  expect tab.is_focused("D3: open")
+  expect drawing(tab) == "p#p./A##./A..o/##S#"
+}
+
+test "a drag paints a street, even if it's let go off the map" {
+  tab = open_tab("/")
+  width = tab.bounding_box(css(".cells")).width
+  tab.point_at(cell("A3"), 20.0, 20.0)
+  tab.pointer_down()
+  tab.point_at(cell("C3"), 20.0, 20.0)
+  tab.point_at(css(".cells"), width + 20.0, 20.0)
+  tab.pointer_up()
+  tab.point_at(cell("D2"), 20.0, 20.0)
+  expect drawing(tab) == "p#p./.##./AAA./##S#"
+  tab.click("Undo")
+  expect drawing(tab) == "p#p./.##./..../##S#"
+}
+
+test "a second finger is ignored, and a touch that's canceled leaves no marks" {
+  tab = open_blank_tab()
+  tab.add_touch_screen()
+  tab.visit("/")
+  tab.finger_down(cell("A3"), 20.0, 20.0)
+  tab.finger_down(cell("D1"), 20.0, 20.0, finger: 2)
+  tab.finger_move(cell("B3"), 20.0, 20.0)
+  expect drawing(tab) == "p#p./.##./AA../##S#"
+  tab.cancel_touch()
+  tab.tap(cell("D2"))
+  expect drawing(tab) == "p#p./.##A/..../##S#"
 }

@@ -3,3 +3,5 @@
 svg { display: block; width: 100%; overflow: visible; font-weight: 700; text-anchor: middle }
 svg :global(text) { dominant-baseline: central }
 .curb { fill: var(--ink) }
+
+.over-cells { position: absolute; top: 0; right: 0 }

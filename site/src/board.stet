@@ -1,3 +1,4 @@
+import ./cell_buttons { CellButtons }
 import ./game
 import ./geometry { cell_size, margin }
 import ./map { Signs, Tiles }
@@ -12,5 +13,12 @@ pub view Board() {
       <Signs outlook={game.outlook}/>
       <Tiles outlook={game.outlook}/>
     </svg>
+    <CellButtons
+      class="over-cells"
+      style.width="{percent(@span, @width)}%"
+      style.margin-top="{percent(margin, @width)}%"
+    />
   </div>
 }
+
+fn percent(part: Int, whole: Int) -> F64 { 100.0 * F64(part) / F64(whole) }

@@ -83,6 +83,12 @@ pub fn read_sign(district: District, marks: [Mark], sign: Sign) -> Reading {
   }
 }
 
+pub fn Outlook.count_broken(self) -> Int {
+  readings = @district.people().map(cell => @read_person(cell))
+    + @district.signs.map(sign => read_sign(@district, @marks, sign))
+  readings.count(reading => reading.verdict() == :broken)
+}
+
 // Whether the awnings that are marked solve the puzzle. There's no need to mark the open cells.
 pub fn is_solved(district: District, marks: [Mark]) -> Bool {
   require marks.size == district.lots.size

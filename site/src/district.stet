@@ -34,6 +34,9 @@ pub fn District.cells(self) -> List<Int> {
   List.filled_by(@lots.size, cell => cell)
 }
 
+// The cells that people stand on.
+pub fn District.people(self) -> List<Int> { @cells().filter(cell => @lots[cell] is :person(_)) }
+
 pub fn District.is_on(self, cell: Int, street: Street) -> Bool {
   match street {
     :row(index) => @row(cell) == index

@@ -27,7 +27,7 @@ pub fn generate(weather: Weather, number: Int) -> District {
 // The puzzle is about routes. So a good one has few clues, gives little away to counting alone,
 // and, if it may, leaves much that takes a comparison of two people.
 fn dullness(district: District) -> Int {
-  clues = district.lots.count(lot => lot is :person(_)) + 3 * district.signs.size
+  clues = district.people().size + 3 * district.signs.size
   given_away = left_undecided(district, []) - left_undecided(district, [:counting])
   clues + given_away - left_undecided(district, [:counting, :routes]) / 2
 }

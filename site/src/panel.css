@@ -1,0 +1,13 @@
+.panel { display: grid; gap: 1rem; padding-top: 2.5rem }
+
+h2 { margin: 0; font-size: 1.45rem; color: var(--cream) }
+p { margin: 0 }
+
+.advice { display: grid; gap: 1rem; color: #b9c5de }
+.advice strong { color: var(--foreground) }
+.lesson { padding-left: .9rem; border-left: 3px solid var(--marigold); color: var(--cream) }
+
+@media (max-width: 52rem) {
+  .panel { gap: .75rem; padding-top: 0 }
+  h2 { font-size: 1.2rem }
+}

@@ -1,0 +1,34 @@
+// What's beside the board: the level's name, the tools and the advice.
+import ./game
+import ./levels { lessons }
+import ./marks { count_undecided }
+import ./toolbar { Toolbar }
+
+pub view Panel() {
+  <section class="panel">
+    <hgroup>
+      <h2>{game.level.title()}</h2>
+      <p class="standing" role="status">{standing()}</p>
+    </hgroup>
+    <Toolbar/>
+    <Advice/>
+  </section>
+}
+
+fn standing() -> Text {
+  if game.is_solved { return "Solved" }
+  undecided = count_undecided(game.district, game.outlook.marks).with_noun("cell", "cells")
+  broken = game.outlook.count_broken()
+  if broken == 0 { return "{undecided} undecided" }
+  "{undecided} undecided, {broken.with_noun("clue", "clues")} broken"
+}
+
+view Advice() {
+  <div class="advice">
+    <p>
+      <strong>"Find the hidden awnings. "</strong>
+      "Each number is the fewest open cells that its owner must enter to reach the station. Cells with an awning cost nothing."
+    </p>
+    if game.level is :lesson(number) { <p class="lesson">{lessons[number - 1].advice}</p> }
+  </div>
+}

@@ -1,0 +1,28 @@
+// Helpers for the page's tests.
+import test_tabs { BrowserTab, css }
+
+// The button for a cell such as "B3".
+pub fn cell(name: Str) -> Text { css("button[aria-label^='{name}:']") }
+
+pub fn click_cells(tab: BrowserTab, names: Str) {
+  for name in names.split(' ') { tab.click(cell(name)) }
+}
+
+// What the drawing shows on each cell. A person is `p`, or `!` if they're red and `+` if green.
+pub fn drawing(tab: BrowserTab) -> Text {
+  symbols = [
+    (".canopy", "A"), (".puddle", "o"), (".cobbles", "."), (".building", "#"), (".station", "S"),
+    ("[data-verdict=possible]", "p"), ("[data-verdict=broken]", "!"), ("[data-verdict=met]", "+"),
+  ]
+
+  side = tab.count(css(".sign, .initial")) / 2
+  var picture = ""
+  for at in 0..side * side {
+    if at > 0 and at % side == 0 { picture.add("/") }
+    for (selector, symbol) in symbols {
+      if tab.count(css(".tile[data-cell='{at}'] {selector}")) > 0 { picture.add(symbol) }
+    }
+  }
+
+  picture
+}
