@@ -19,6 +19,18 @@ main {
   align-items: start;
 }
 
+.alert { margin-bottom: 1rem }
+
+.waiting {
+  display: flex;
+  grid-column: 1 / -1;
+  align-items: center;
+  justify-content: center;
+  gap: .75rem;
+  height: 60dvh;
+  color: var(--muted-foreground);
+}
+
 @media (max-width: 52rem) {
   .page { max-width: 36rem; padding: .75rem }
   header { margin-bottom: .5rem }

@@ -1,26 +1,52 @@
+import icons { Icon }
 import site
 import widgets/shortcuts
 import widgets/tooltips
 import ./board { Board }
 import ./commands
+import ./game
 import ./panel { Panel }
+import ./picker { Picker }
 
 const config = site.Config { base: "./" }
 
 view Page() {
   var keys = shortcuts.Listener()
 
-  <div
-    class="page dark"
-    on.keydown={if @keys.press(event, commands.all) is some(id) { commands.run(id) }}
-  >
-    <header>
-      <h1><img src="icon.svg" alt=""/>"The Driest Way Home"</h1>
-    </header>
+  fn press(pressed: KeyEvent) {
+    if game.is_ready and @keys.press(pressed, commands.all) is some(id) { commands.run(id) }
+  }
+
+  <div class="page dark" on.keydown={press(event)}>
+    <title>"{game.level.title()} · The Driest Way Home"</title>
+    <Header/>
+    if game.is_link_unknown {
+      <p class="alert warning" role="alert">
+        "That link doesn't name a puzzle, so here's another."
+      </p>
+    }
     <main>
-      <Board/>
-      <Panel/>
+      if game.is_ready {
+        <Board key={game.level.slug()}/>
+        <Panel/>
+      } else {
+        <p class="waiting" role="status">
+          <span class="spinner"></span>"The clouds are gathering…"
+        </p>
+      }
     </main>
     <tooltips.Tooltips/>
   </div>
+}
+
+view Header() {
+  var is_picking = false
+
+  <header>
+    <h1><img src="icon.svg" alt=""/>"The Driest Way Home"</h1>
+    <button class="ghost" aria-label="Puzzles" on.click={@is_picking = true}>
+      <Icon name={icons.layout_grid}/><span class="wide-only">"Puzzles"</span>
+    </button>
+  </header>
+  if @is_picking { <Picker on.close={@is_picking = false}/> }
 }

@@ -1,10 +1,22 @@
 // The game that's being played. Other files can read it, and change it only by the functions here.
+import router
+import worker
 import ./clues { Outlook }
 import ./levels { Level }
 import ./marks { Mark }
+import ./progress
 import ./round { Brush, Round }
 
-pub var level = Level.lesson(1)
+// An address that names no level carries on from the last visit.
+var resumed_level = progress.last_played()
+live linked_level = Level.from_slug(router.query("play") else "")
+pub live level = @linked_level else @resumed_level
+pub live is_link_unknown = router.query("play") is not none and @linked_level is none
+
+// While a district is being made, `current` is still the round before, and the page hides it.
+var loaded_level: Level? = none
+pub live is_ready = @loaded_level == @level
+
 pub var current = Round(Level.lesson(1).puzzle())
 pub var brush = Brush.awning
 
@@ -12,9 +24,33 @@ pub live district = @current.puzzle.district
 pub live is_solved = @current.is_solved()
 pub live outlook = Outlook(@district, @shown_marks)
 
+live saved_marks = progress.marks_for(@level)
+
 // Once the map is solved, whatever was left undecided is known to be open.
 live shown_marks =
   @current.marks.map(mark => if @is_solved and mark == :undecided { Mark.open } else { mark })
+
+task load_level {
+  restart on @level
+
+  wanted = @level
+  from_worker = if wanted is :lesson(_) { none } else { await worker.run(() => wanted.puzzle()) }
+
+  // A lesson takes no time to make here. A district does, but that's better than having none.
+  puzzle = from_worker else wanted.puzzle()
+  (@current, @loaded_level) = (Round(puzzle, progress.marks_for(wanted)), wanted)
+  progress.note_visit(wanted)
+}
+
+// Another tab may be playing the same level. Its marks replace these, along with their history, so
+// that Undo can't erase its work.
+task follow_other_tabs {
+  restart on @saved_marks
+
+  if @is_ready and @saved_marks != @current.marks {
+    @current = Round(@current.puzzle, @saved_marks)
+  }
+}
 
 pub fn choose_brush(chosen: Brush) { @brush = chosen }
 
@@ -37,4 +73,7 @@ pub fn redo() { play(it => it.redo()) }
 
 pub fn start_over() { play(it => it.start_over()) }
 
-fn play(move: fn(edit Round)) { move(edit @current) }
+fn play(move: fn(edit Round)) {
+  move(edit @current)
+  if not @current.is_painting() { progress.save(@level, @current.marks, @is_solved) }
+}

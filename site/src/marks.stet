@@ -1,9 +1,11 @@
 // What the player has decided so far. There's a mark for every cell, but only those on paving
 // count.
+import json { Json }
 import ./district { District }
 import ./routes { includes }
 
 pub type Mark = undecided | awning | open
+pub Mark is Json
 
 pub fn blank_marks(district: District) -> List<Mark> {
   List.filled(district.lots.size, Mark.undecided)

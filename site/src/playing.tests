@@ -1,5 +1,15 @@
 // Helpers for the page's tests.
-import test_tabs { BrowserTab, css }
+import test_tabs { BrowserTab, becomes_true, css, open_tab }
+
+pub fn open_level(slug: Str) -> BrowserTab {
+  tab = open_tab("/?play={slug}")
+  wait_for_map(tab)
+  tab
+}
+
+pub fn wait_for_map(tab: BrowserTab) {
+  expect becomes_true(30s, () => tab.count(css(".board")) == 1)
+}
 
 // The button for a cell such as "B3".
 pub fn cell(name: Str) -> Text { css("button[aria-label^='{name}:']") }

@@ -31,11 +31,17 @@ pub type Round {
   stroke: Stroke? = none,
 }
 
-pub fn Round.new(puzzle: Puzzle) -> Round { Round { puzzle, marks: blank_marks(puzzle.district) } }
+// Saved marks that don't fit the map are dropped.
+pub fn Round.new(puzzle: Puzzle, saved: [Mark] = []) -> Round {
+  if saved.size == puzzle.district.lots.size { return Round { puzzle, marks: saved } }
+  Round { puzzle, marks: blank_marks(puzzle.district) }
+}
+
+pub fn Round.is_painting(self) -> Bool { @stroke is not none }
 
 // A stroke that's only passing through the answer doesn't count.
 pub fn Round.is_solved(self) -> Bool {
-  @stroke is none and clues.is_solved(@puzzle.district, @marks)
+  not @is_painting() and clues.is_solved(@puzzle.district, @marks)
 }
 
 pub fn Round.is_blank(self) -> Bool { @marks.all(mark => mark == :undecided) }
