@@ -21,9 +21,13 @@
   --water: #8fd0ff;
   --broken: #dc2f3c;
   --met: #a5eec4;
+  --best: #5ff2d6;
+  --worst: #d5a8ff;
 }
 
 body {
   min-height: 100dvh;
   background: radial-gradient(120% 80% at 35% 0%, #2a3a60, var(--background) 70%) no-repeat var(--background);
 }
+
+h1, h2, h3 { font-family: var(--font-heading) }

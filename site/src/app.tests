@@ -8,7 +8,7 @@ test "the first visit draws the first lesson" {
   expect tab.count(css(".tile")) == 16 and tab.count(css(".building")) == 6
   expect tab.count(css("[data-cell='14'] .station")) == 1
   expect tab.attribute(css("[data-cell='14']"), "transform") == "translate(250 350)"
-  expect tab.texts(css(".tile .person text")) == ["0", "3"]
+  expect tab.texts(css(".crowd text")) == ["0", "3"]
 }
 
 test "a number turns red only once it's out of range, and recovers" {

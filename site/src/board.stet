@@ -1,7 +1,8 @@
 import ./cell_buttons { CellButtons }
 import ./game
 import ./geometry { cell_size, margin }
-import ./map { Signs, Tiles }
+import ./hint_layer { HintLayer }
+import ./map { Crowd, Signs, Tiles }
 
 pub view Board() {
   live span = game.district.side * cell_size
@@ -12,6 +13,8 @@ pub view Board() {
       <rect class="curb" x="-4" y="-4" width={@span + 8} height={@span + 8} rx="14"/>
       <Signs outlook={game.outlook}/>
       <Tiles outlook={game.outlook}/>
+      <HintLayer/>
+      <Crowd outlook={game.outlook}/>
     </svg>
     <CellButtons
       class="over-cells"

@@ -2,18 +2,20 @@
 import widgets/shortcuts { Command }
 import ./game
 
-pub type Action = undo | redo | swap_brush
+pub type Action = undo | redo | swap_brush | close_hint
 
 pub const all: List<Command<Action>> = [
   Command { id: Action.undo, label: "Undo", keys: "mod+z" },
   Command { id: Action.redo, label: "Redo", keys: "mod+shift+z" },
   Command { id: Action.swap_brush, label: "Swap Awning and Open", keys: "s" },
+  Command { id: Action.close_hint, label: "Close the hint", keys: "escape" },
 ]
 
 pub fn run(chosen: Action) {
   match chosen {
     :undo => game.undo()
     :redo => game.redo()
+    :close_hint => game.close_hint()
     :swap_brush => game.choose_brush(game.brush.other())
   }
 }

@@ -7,6 +7,8 @@ import ./marks { Mark }
 import ./progress
 import ./round { Brush, Round }
 
+pub type Hint = range(cell: Int)
+
 // An address that names no level carries on from the last visit.
 var resumed_level = progress.last_played()
 live linked_level = Level.from_slug(router.query("play") else "")
@@ -19,6 +21,7 @@ pub live is_ready = @loaded_level == @level
 
 pub var current = Round(Level.lesson(1).puzzle())
 pub var brush = Brush.awning
+pub var hint: Hint? = none
 
 pub live district = @current.puzzle.district
 pub live is_solved = @current.is_solved()
@@ -39,6 +42,7 @@ task load_level {
   // A lesson takes no time to make here. A district does, but that's better than having none.
   puzzle = from_worker else wanted.puzzle()
   (@current, @loaded_level) = (Round(puzzle, progress.marks_for(wanted)), wanted)
+  @hint = none
   progress.note_visit(wanted)
 }
 
@@ -54,7 +58,14 @@ task follow_other_tabs {
 
 pub fn choose_brush(chosen: Brush) { @brush = chosen }
 
+pub fn close_hint() { @hint = none }
+
+// A press on a person shows or hides their range, and one on paving begins a stroke.
 pub fn press(cell: Int, uses_other_brush: Bool = false) {
+  if @district.lots[cell] is :person(_) {
+    @hint = if @hint == Hint.range(cell) { none } else { Hint.range(cell) }
+  }
+
   chosen = if uses_other_brush { @brush.other() } else { @brush }
   play(it => it.begin_stroke(cell, chosen))
 }

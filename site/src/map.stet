@@ -12,10 +12,7 @@ pub view Tiles(outlook: Outlook) {
       match lot {
         :building => <Building variety={cell}/>
         :station => <Station/>
-        :person(number) => {
-          <Ground class="spot"/>
-          <Person number={number} variety={cell} verdict={outlook.read_person(cell).verdict()}/>
-        }
+        :person(_) => <Ground class="spot"/>
         :paving => match outlook.marks[cell] {
           :undecided => <Cobbles/>
           :awning => <Awning/>
@@ -24,6 +21,18 @@ pub view Tiles(outlook: Outlook) {
       }
     </g>
   }
+}
+
+// The people have a layer of their own, so that no route is drawn over a number.
+pub view Crowd(outlook: Outlook) {
+  <g class="crowd" aria-hidden="true">
+    for cell in outlook.district.people() {
+      reading = outlook.read_person(cell)
+      <g data-cell={cell} transform={move_to(outlook.district, cell)}>
+        <Person number={reading.wanted} variety={cell} verdict={reading.verdict()}/>
+      </g>
+    }
+  </g>
 }
 
 pub view Signs(outlook: Outlook) {

@@ -2,6 +2,7 @@
 import ./game
 import ./levels { lessons }
 import ./marks { count_undecided }
+import ./range_card { RangeCard }
 import ./toolbar { Toolbar }
 
 pub view Panel() {
@@ -11,7 +12,10 @@ pub view Panel() {
       <p class="standing" role="status">{standing()}</p>
     </hgroup>
     <Toolbar/>
-    <Advice/>
+    match game.hint {
+      some(:range(cell)) => <RangeCard cell={cell}/>
+      none => <Advice/>
+    }
   </section>
 }
 
@@ -29,6 +33,13 @@ view Advice() {
       <strong>"Find the hidden awnings. "</strong>
       "Each number is the fewest open cells that its owner must enter to reach the station. Cells with an awning cost nothing."
     </p>
-    if game.level is :lesson(number) { <p class="lesson">{lessons[number - 1].advice}</p> }
+    if game.level is :lesson(number) {
+      <p class="lesson">{lessons[number - 1].advice}</p>
+    } else {
+      <p>"A sign counts the awnings in its row or column."</p>
+      <p>
+        <strong>"Click a person "</strong>"to see the best and worst soaking that's still possible."
+      </p>
+    }
   </div>
 }

@@ -30,7 +30,7 @@ pub fn drawing(tab: BrowserTab) -> Text {
   for at in 0..side * side {
     if at > 0 and at % side == 0 { picture.add("/") }
     for (selector, symbol) in symbols {
-      if tab.count(css(".tile[data-cell='{at}'] {selector}")) > 0 { picture.add(symbol) }
+      if tab.count(css("[data-cell='{at}'] {selector}")) > 0 { picture.add(symbol) }
     }
   }
 

@@ -39,7 +39,7 @@ test "a district's signs are drawn on their own streets, and judge the marks the
   tab = open_level("drizzle-1")
   expect tab.texts(css(".initial, .sign text"))
     == ["A", "B", "3", "1", "1", "3", "2", "3", "4", "5"]
-  expect tab.texts(css(".tile .person text")) == ["3", "1", "2", "1", "1", "1"]
+  expect tab.texts(css(".crowd text")) == ["3", "1", "2", "1", "1", "1"]
   click_cells(tab, "E2 E5")
   expect tab.attribute(css(".sign[data-verdict=broken]"), "aria-label")
     == "Eel Lane has 1 awning. You've marked 2."

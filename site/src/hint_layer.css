@@ -1,0 +1,1 @@
+.spotlight { fill: #ffffff26; stroke: white; stroke-width: 5 }
