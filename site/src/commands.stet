@@ -2,12 +2,13 @@
 import widgets/shortcuts { Command }
 import ./game
 
-pub type Action = undo | redo | swap_brush | close_hint
+pub type Action = undo | redo | swap_brush | nudge | close_hint
 
 pub const all: List<Command<Action>> = [
   Command { id: Action.undo, label: "Undo", keys: "mod+z" },
   Command { id: Action.redo, label: "Redo", keys: "mod+shift+z" },
   Command { id: Action.swap_brush, label: "Swap Awning and Open", keys: "s" },
+  Command { id: Action.nudge, label: "Nudge", keys: "n" },
   Command { id: Action.close_hint, label: "Close the hint", keys: "escape" },
 ]
 
@@ -15,6 +16,7 @@ pub fn run(chosen: Action) {
   match chosen {
     :undo => game.undo()
     :redo => game.redo()
+    :nudge => game.nudge_further()
     :close_hint => game.close_hint()
     :swap_brush => game.choose_brush(game.brush.other())
   }

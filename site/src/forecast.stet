@@ -96,6 +96,17 @@ pub fn Forecast.soaking_of_person(self, from: Int) -> Int {
   way.wet
 }
 
+// The cells that a person enters on the way that `soaking_of_person` counts, as far as its goal.
+pub fn Forecast.walk_to_goal(self, from: Int) -> List<Int> {
+  var cells = List<Int>(), ahead = best_step(@district, @awnings, @ways, from)
+  while ahead is some(way) and way.steps > 0 {
+    cells.push(way.next)
+    ahead = @ways[way.next]
+  }
+
+  cells
+}
+
 // Stopping at a person is only sound if their number is right.
 pub spec fn can_be_trusted(forecast: Forecast, actual: [Bool]) -> Bool {
   actual.size == forecast.awnings.size

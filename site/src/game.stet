@@ -4,10 +4,11 @@ import worker
 import ./clues { Outlook }
 import ./levels { Level }
 import ./marks { Mark }
+import ./nudge { Nudge, nudge_for }
 import ./progress
 import ./round { Brush, Round }
 
-pub type Hint = range(cell: Int)
+pub type Hint = range(cell: Int) | nudge(nudge: Nudge, is_explained: Bool)
 
 // An address that names no level carries on from the last visit.
 var resumed_level = progress.last_played()
@@ -53,12 +54,28 @@ task follow_other_tabs {
 
   if @is_ready and @saved_marks != @current.marks {
     @current = Round(@current.puzzle, @saved_marks)
+    close_nudge()
   }
 }
 
 pub fn choose_brush(chosen: Brush) { @brush = chosen }
 
 pub fn close_hint() { @hint = none }
+
+// A range follows the marks, but a nudge is only about the marks that it was made for.
+fn close_nudge() {
+  if @hint is some(:nudge(_, _)) { @hint = none }
+}
+
+// Each call gives away more: where to look, then the cell and the reason, and then the mark itself.
+pub fn nudge_further() {
+  if @is_solved or @current.is_painting() { return }
+  match copy @hint {
+    some(:nudge(shown, false)) => @hint = Hint.nudge(shown, true)
+    some(:nudge(shown, true)) => set_mark(shown.cell, shown.mark)
+    else => @hint = nudge_for(@current.puzzle, @current.marks).map(it => Hint.nudge(it, false))
+  }
+}
 
 // A press on a person shows or hides their range, and one on paving begins a stroke.
 pub fn press(cell: Int, uses_other_brush: Bool = false) {
@@ -85,6 +102,7 @@ pub fn redo() { play(it => it.redo()) }
 pub fn start_over() { play(it => it.start_over()) }
 
 fn play(move: fn(edit Round)) {
+  close_nudge()
   move(edit @current)
   if not @current.is_painting() { progress.save(@level, @current.marks, @is_solved) }
 }

@@ -28,7 +28,7 @@ pub const lessons: List<Lesson> = [
   },
   Lesson {
     title: "Follow the leader",
-    advice: "Anyone can walk to another person's spot and follow them home. For the 5, the 3's spot costs one drop and the rest three. Where's the fifth?",
+    advice: "Going by way of another person costs one drop for their spot, plus their number. So the 3 can follow the 2 home, but has no drop to spare on the way there.",
     sketch: "3 . . . 2 / . # . # . / 5 # # 2 . / # . # . . =2 / 0 S . . 1 / - - =1 - -",
   },
 ]

@@ -2,6 +2,7 @@
 import ./game
 import ./levels { lessons }
 import ./marks { count_undecided }
+import ./nudge_card { NudgeButton, NudgeCard }
 import ./range_card { RangeCard }
 import ./toolbar { Toolbar }
 
@@ -12,8 +13,10 @@ pub view Panel() {
       <p class="standing" role="status">{standing()}</p>
     </hgroup>
     <Toolbar/>
+    if not game.is_solved { <NudgeButton/> }
     match game.hint {
       some(:range(cell)) => <RangeCard cell={cell}/>
+      some(:nudge(nudge, is_explained)) => <NudgeCard nudge={nudge} is_explained={is_explained}/>
       none => <Advice/>
     }
   </section>

@@ -1,6 +1,6 @@
 import ./clues { is_solution, is_solved }
 import ./district { District }
-import ./marks { Mark, blank_marks, fewest_awnings, most_awnings }
+import ./marks { Mark, blank_marks, can_become, fewest_awnings, most_awnings }
 import ./solver { Method, deduce_all }
 
 // A district that has exactly one solution. The page only ever plays one of these.
@@ -21,10 +21,15 @@ pub fn Puzzle.of(district: District) -> Puzzle? {
   Puzzle { district, answer }
 }
 
+pub fn Puzzle.right_mark(self, cell: Int) -> Mark {
+  if @answer[cell] { :awning } else { :open }
+}
+
 // The cells whose marks are wrong.
 pub fn Puzzle.mistakes(self, marks: [Mark]) -> List<Int> {
   require marks.size == @answer.size
+  claim every cell in result { @district.has(cell) }
+  claim if result.is_empty() { can_become(@district, marks, @answer) }
 
-  @district.cells()
-    .filter(cell => marks[cell] == if @answer[cell] { Mark.open } else { Mark.awning })
+  @district.cells().filter(cell => marks[cell] != :undecided and marks[cell] != @right_mark(cell))
 }

@@ -28,6 +28,8 @@ pub fn next_deduction(district: District, marks: [Mark]) -> Deduction? {
   require marks.size == district.lots.size
   claim if result is some(step) {
     district.has(step.cell)
+      and district.lots[step.cell] == :paving
+      and step.mark != :undecided
       and keeps_solutions(district, marks, marks.with_item_at(step.cell, step.mark))
   }
 

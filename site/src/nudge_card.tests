@@ -1,0 +1,61 @@
+import test_tabs { BrowserTab, css }
+import ./playing { click_cells, drawing, open_level }
+
+with test_tabs
+
+// Asks for a nudge and then for more, and gives both of the things that it said.
+fn ask_twice(tab: BrowserTab) -> List<Text> {
+  tab.click("Give me a nudge")
+  pointer = tab.texts(css(".nudge"))
+  expect tab.count(css(".target")) == 0
+  tab.click("Tell me more")
+  pointer + tab.texts(css(".nudge"))
+}
+
+test "a nudge says where to look, then why, and then makes the mark" {
+  tab = open_level("lesson-1")
+  expect ask_twice(tab) == [
+    "Look at Ada's ways to the station.",
+    "If A2 were open, Ada could do no better than 1, which is wetter than 0. So A2 has an awning.",
+  ]
+  expect tab.attribute(css(".spotlight"), "transform") == "translate(50 50)"
+  expect tab.attribute(css(".target"), "transform") == "translate(50 150)"
+  tab.click("Mark it for me")
+  expect drawing(tab) == "p#p./A##./..../##S#" and tab.count(css(".nudge")) == 0
+}
+
+test "a nudge about a sign lights up its street" {
+  tab = open_level("lesson-3")
+  expect ask_twice(tab) == [
+    "Count along Third Street.",
+    "Third Street has only just enough room for its 3 awnings, so A3 has one.",
+  ]
+  expect ["x", "y", "width", "height"].filter_map(name => tab.attribute(css(".spotlight"), name))
+    == ["0", "200", "400", "100"]
+}
+
+test "a nudge draws the shortcut that an awning would make" {
+  tab = open_level("lesson-1")
+  click_cells(tab, "C3")
+  expect ask_twice(tab) == [
+    "Look at Bo's ways to the station.",
+    "With an awning on D1, Bo could reach the station for 2. That's drier than 3, so D1 is open.",
+  ]
+  expect tab.attribute(css(".trail .line"), "points")
+    == "250,50 350,50 350,150 350,250 250,250 250,350"
+  expect tab.texts(css(".trail .drop")) == ["1", "2"]
+}
+
+test "wrong marks come first, even if no clue is red, and a move closes the nudge" {
+  tab = open_level("lesson-1")
+  click_cells(tab, "A2 D1")
+  expect ask_twice(tab) == ["You have 1 wrong mark.", "The mark on D1 is wrong. That cell is open."]
+  tab.click("Undo")
+  expect tab.count(css(".nudge, .target")) == 0 and tab.is_visible("Give me a nudge")
+}
+
+test "the N key alone solves a district" {
+  tab = open_level("drizzle-1")
+  for _ in 0..15 * 3 { tab.press("n") }
+  expect tab.texts(css(".standing")) == ["Solved"]
+}
