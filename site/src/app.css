@@ -6,6 +6,7 @@
   margin-inline: auto;
   padding: 1rem 1.5rem;
   background: none;
+  isolation: isolate;
 }
 
 header { display: flex; align-items: center; gap: .25rem; margin-bottom: 1rem }

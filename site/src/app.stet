@@ -7,6 +7,7 @@ import ./commands
 import ./game
 import ./panel { Panel }
 import ./picker { Picker }
+import ./rain { Rain }
 
 const config = site.Config { base: "./" }
 
@@ -19,6 +20,7 @@ view Page() {
 
   <div class="page dark" on.keydown={press(event)}>
     <title>"{game.level.title()} · The Driest Way Home"</title>
+    <Rain/>
     <Header/>
     if game.is_link_unknown {
       <p class="alert warning" role="alert">

@@ -1,20 +1,38 @@
 import ./cell_buttons { CellButtons }
+import ./dash_clock
+import ./dash_layer { Runners, Tracks }
 import ./game
 import ./geometry { cell_size, margin }
 import ./hint_layer { HintLayer }
 import ./map { Crowd, Signs, Tiles }
+import ./train { Train, train_height }
 
 pub view Board() {
   live span = game.district.side * cell_size
   live width = margin + @span
+  live aboard = game.runners.filter(runner => runner.arrives() <= dash_clock.time)
 
   <div class="board">
-    <svg viewBox="{-margin} {-margin} {@width} {@width}" role="group" aria-label="Street signs">
+    <svg
+      viewBox="{-margin} {-margin} {@width} {@width + train_height}"
+      role="group"
+      aria-label="Street signs"
+    >
       <rect class="curb" x="-4" y="-4" width={@span + 8} height={@span + 8} rx="14"/>
       <Signs outlook={game.outlook}/>
       <Tiles outlook={game.outlook}/>
+      <g transform="translate(0 {@span})">
+        <Train track_length={@span} seats={game.district.people().size} passengers={@aboard}/>
+      </g>
       <HintLayer/>
-      <Crowd outlook={game.outlook}/>
+      if game.is_solved {
+        if game.hint is none {
+          <Tracks district={game.district} runners={game.runners} time={dash_clock.time}/>
+        }
+        <Runners district={game.district} runners={game.runners} time={dash_clock.time}/>
+      } else {
+        <Crowd outlook={game.outlook}/>
+      }
     </svg>
     <CellButtons
       class="over-cells"

@@ -2,6 +2,8 @@
 import router
 import worker
 import ./clues { Outlook }
+import ./dash { line_up }
+import ./dash_clock
 import ./levels { Level }
 import ./marks { Mark }
 import ./nudge { Nudge, nudge_for }
@@ -27,6 +29,7 @@ pub var hint: Hint? = none
 pub live district = @current.puzzle.district
 pub live is_solved = @current.is_solved()
 pub live outlook = Outlook(@district, @shown_marks)
+pub live runners = if @is_solved { line_up(@outlook.worst) } else { [] }
 
 live saved_marks = progress.marks_for(@level)
 
@@ -101,8 +104,19 @@ pub fn redo() { play(it => it.redo()) }
 
 pub fn start_over() { play(it => it.start_over()) }
 
+pub fn play_dash() {
+  close_hint()
+  if @runners.last() is some(last) { dash_clock.play(last.arrives()) }
+}
+
+// Every move but the middle of a drag comes through here.
 fn play(move: fn(edit Round)) {
+  was_solved = @is_solved
   close_nudge()
   move(edit @current)
   if not @current.is_painting() { progress.save(@level, @current.marks, @is_solved) }
+  if @is_solved and not was_solved {
+    close_hint()
+    if not Window.matches_media("(prefers-reduced-motion: reduce)") { play_dash() }
+  }
 }

@@ -4,6 +4,7 @@ import ./levels { lessons }
 import ./marks { count_undecided }
 import ./nudge_card { NudgeButton, NudgeCard }
 import ./range_card { RangeCard }
+import ./solved_card { SolvedCard }
 import ./toolbar { Toolbar }
 
 pub view Panel() {
@@ -13,10 +14,11 @@ pub view Panel() {
       <p class="standing" role="status">{standing()}</p>
     </hgroup>
     <Toolbar/>
-    if not game.is_solved { <NudgeButton/> }
+    if game.is_solved { <SolvedCard/> } else { <NudgeButton/> }
     match game.hint {
       some(:range(cell)) => <RangeCard cell={cell}/>
       some(:nudge(nudge, is_explained)) => <NudgeCard nudge={nudge} is_explained={is_explained}/>
+      none if game.is_solved => <p class="advice">"Click a person to see their way home."</p>
       none => <Advice/>
     }
   </section>

@@ -1,0 +1,70 @@
+import test_tabs { BrowserTab, css, wait }
+import ./levels { LessonNumber, Level }
+import ./playing { click_cells, drawing, open_level }
+
+test "runners arrive one at a time, exactly as wet as their numbers" (lesson: LessonNumber) {
+  puzzle = Level.lesson(lesson).puzzle()
+  runners = line_up(Forecast(puzzle.district, puzzle.answer))
+  expect runners.map(runner => runner.start).sorted() == puzzle.district.people()
+  for place, runner in runners {
+    expect puzzle.district.lots[runner.start] == :person(runner.soaking())
+    expect place == 0 or runner.arrives() - runners[place - 1].arrives() > 0.29
+  }
+}
+
+fn solve_second_lesson(tab: BrowserTab) { click_cells(tab, "B1 A1 A2 A3 A4 B4") }
+
+test "everyone runs a driest route, counting drops as they go" with test_tabs {
+  tab = open_level("lesson-2")
+  solve_second_lesson(tab)
+  expect tab.texts(css(".tally")) == ["3 people took 11 steps, 2 of them in the rain."]
+  wait(700ms)
+  for drops in ["0", "1", "2"] {
+    expect tab.texts(css(".runner[data-from='7']")) == [drops]
+    expect tab.texts(css(".runner[data-from='2']")) == ["0"]
+    wait(400ms)
+  }
+
+  wait(2s)
+  expect tab.count(css(".runner")) == 0
+  expect tab.attribute(css(".track[data-from='7']"), "points")
+    == "350,150 250,150 250,250 250,350 250,350"
+  expect tab.attribute(css(".track[data-from='2']"), "points")
+    == "250,50 150,50 50,50 50,150 50,250 50,350 150,350 250,350 250,350"
+}
+
+test "the dash can be run again, undone or left partway" with test_tabs {
+  tab = open_level("lesson-2")
+  solve_second_lesson(tab)
+  wait(1s)
+  tab.click("Run again")
+  wait(700ms)
+  expect tab.count(css(".runner")) == 3
+  tab.click("Undo")
+  expect tab.count(css(".runner, .track, .tally")) == 0 and drawing(tab) == "AAp#/A#.p/A#+#/A.S#"
+  tab.click("Redo")
+  tab.click("Next puzzle")
+  wait(700ms)
+  expect tab.texts(css("h2")) == ["Lesson 3: Street signs"]
+    and tab.count(css(".runner, .track")) == 0
+}
+
+test "the dash isn't played after a reload, or if the player wants less motion" with test_tabs {
+  wants_less_motion = each(true, false)
+  tab = open_level("lesson-2")
+  tab.set_reduced_motion(wants_less_motion)
+  solve_second_lesson(tab)
+  if not wants_less_motion { tab.reload() }
+  wait(700ms)
+  expect tab.count(css(".runner")) == 0 and tab.count(css(".gone")) == 3
+}
+
+test "the train fills as people arrive, and the rain stops" with test_tabs {
+  tab = open_level("lesson-2")
+  expect tab.count(css(".seat")) == 3 and tab.count(css(".passenger")) == 0
+  solve_second_lesson(tab)
+  wait(2s)
+  expect tab.texts(css(".passenger")) == ["0", "2"]
+  wait(2s)
+  expect tab.texts(css(".passenger")) == ["0", "2", "0"] and tab.count(css(".rain.over")) == 1
+}

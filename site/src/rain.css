@@ -1,0 +1,23 @@
+.rain { --fall: 1.5s; position: fixed; inset: 0; z-index: -1; overflow: hidden; opacity: .2; transition: opacity 4s ease-in }
+[data-weather=shower] { --fall: 1.15s; opacity: .24 }
+[data-weather=downpour] { --fall: .9s; opacity: .28 }
+[data-weather=cloudburst] { --fall: .7s; opacity: .32 }
+.over { opacity: 0 }
+
+/* Each sheet slides by exactly one tile, so the loop has no seam. */
+.rain::before, .rain::after {
+  --tile: 480px;
+  content: "";
+  position: absolute;
+  inset: calc(-1 * var(--tile)) -20vh 0;
+  background: url(./rain.svg) 0 0 / var(--tile);
+  transform: skewX(-10deg);
+}
+
+.rain::after { --tile: 290px; opacity: .6 }
+
+@media (prefers-reduced-motion: no-preference) {
+  .rain::before, .rain::after { animation: fall var(--fall) linear infinite }
+}
+
+@keyframes fall { to { transform: skewX(-10deg) translateY(var(--tile)) } }

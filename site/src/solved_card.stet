@@ -1,0 +1,22 @@
+import icons { Icon }
+import ./game
+
+pub view SolvedCard() {
+  <section class="card stack solved">
+    <h3>"Everyone makes the train!"</h3>
+    <div class="tally">{tally()}</div>
+    <div class="row">
+      <a class="button primary" href="?play={game.level.next().slug()}">
+        "Next puzzle"<Icon name={icons.arrow_right}/>
+      </a>
+      <button on.click={game.play_dash()}><Icon name={icons.footprints}/>"Run again"</button>
+    </div>
+  </section>
+}
+
+fn tally() -> Text {
+  people = game.runners.size.with_noun("person", "people")
+  steps = game.runners.sum(runner => runner.route.size)
+  drops = game.runners.sum(runner => runner.soaking())
+  "{people} took {steps} steps, {drops} of them in the rain."
+}
