@@ -9,7 +9,8 @@ import ./panel { Panel }
 import ./picker { Picker }
 import ./rain { Rain }
 
-const config = site.Config { base: "./" }
+// The generator is several times faster as Wasm than as JavaScript.
+const config = site.Config { base: "./", wasm: ["site/src/generator"] }
 
 view Page() {
   var keys = shortcuts.Listener()

@@ -17,7 +17,7 @@ const drafts = 8
 const percent_covered = 45
 
 // The same weather and number always give the same district, so that a link can name one.
-pub fn generate(weather: Weather, number: Int) -> District {
+export fn generate(weather: Weather, number: Int) -> District {
   var rng = random.stream(number, Int(weather))
   var candidates = List<District>()
   for _ in 0..drafts { candidates.push(draft(weather, edit rng)) }
