@@ -8,12 +8,18 @@
   --background: light-dark(white, #131b2e);
   --card: light-dark(white, #1c2740);
   --popover: light-dark(white, #1c2740);
+  --secondary: light-dark(white, #2d3b5c);
+  --accent: light-dark(white, #2d3b5c);
+  --muted: light-dark(white, #2d3b5c);
+  --muted-foreground: light-dark(black, #a9b6d2);
+  --input: light-dark(black, #8d9ab8);
   --border: #33415f;
   --radius: 10px;
   --font-size: 16px;
   --font-heading: "Iowan Old Style", "Palatino Linotype", Palatino, Georgia, serif;
 
   --ink: #101729;
+  --prose: #c2cde4;
   --cream: #fff3d6;
   --marigold: #f5a623;
   --lamplight: #ffd98a;
@@ -31,3 +37,4 @@ body {
 }
 
 h1, h2, h3 { font-family: var(--font-heading) }
+svg text { font-weight: 700; text-anchor: middle; dominant-baseline: central }

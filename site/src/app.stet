@@ -5,6 +5,7 @@ import widgets/tooltips
 import ./board { Board }
 import ./commands
 import ./game
+import ./help { Help }
 import ./panel { Panel }
 import ./picker { Picker }
 import ./rain { Rain }
@@ -44,12 +45,17 @@ view Page() {
 
 view Header() {
   var is_picking = false
+  var is_reading_help = false
 
   <header>
     <h1><img src="icon.svg" alt=""/>"The Driest Way Home"</h1>
     <button class="ghost" aria-label="Puzzles" on.click={@is_picking = true}>
       <Icon name={icons.layout_grid}/><span class="wide-only">"Puzzles"</span>
     </button>
+    <button class="ghost" aria-label="How to play" on.click={@is_reading_help = true}>
+      <Icon name={icons.book_open}/><span class="wide-only">"How to play"</span>
+    </button>
   </header>
+  if @is_reading_help { <Help on.close={@is_reading_help = false}/> }
   if @is_picking { <Picker on.close={@is_picking = false}/> }
 }

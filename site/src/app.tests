@@ -89,3 +89,12 @@ test "a second finger is ignored, and a touch that's canceled leaves no marks" {
   tab.tap(cell("D2"))
   expect drawing(tab) == "p#p./.##A/..../##S#"
 }
+
+test "the help opens and closes, and keys don't reach the game behind it" {
+  tab = open_tab("/")
+  tab.click("How to play")
+  expect tab.count(css(".rule")) == 4
+  tab.press("n")
+  tab.press("escape")
+  expect tab.count(css(".rule")) == 0 and tab.is_visible("Give me a nudge")
+}

@@ -2,8 +2,8 @@
 
 .initial { fill: #7f8dae; font-size: 17px; font-weight: 400 }
 
-.sign rect { fill: #f1f6ff; transition: fill .2s }
-.sign text { fill: var(--ink); font-size: 31px }
+.face { fill: #f1f6ff; transition: fill .2s }
+.count { fill: var(--ink); font-size: 31px }
 .sign[data-verdict=met] rect { fill: var(--met) }
 .sign[data-verdict=broken] rect { fill: var(--broken) }
 .sign[data-verdict=broken] text { fill: white }

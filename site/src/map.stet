@@ -57,15 +57,19 @@ view StreetEnd(outlook: Outlook, street: Street, x: Int, y: Int) {
       aria-label={summary}
       data-tip={summary}
     >
-      <rect x="-22" y="-22" width="44" height="48" rx="6"/>
-      <path
-        class="cloth"
-        d="M-21-27h42l4 10a5 5 0 0 1-10 0a5 5 0 0 1-10 0a5 5 0 0 1-10 0a5 5 0 0 1-10 0a5 5 0 0 1-10 0z"
-      />
-      <path class="stripes" d="M-13-27h9l-1 10a5 5 0 0 1-10 0zM4-27h9l2 10a5 5 0 0 1-10 0z"/>
-      <text y="8">{sign.awnings}</text>
+      <Signboard count={sign.awnings}/>
     </g>
   } else {
     <text class="initial" x={x} y={y} aria-hidden="true">{street_initial(street)}</text>
   }
+}
+
+pub view Signboard(count: Int) {
+  <rect class="face" x="-22" y="-22" width="44" height="48" rx="6"/>
+  <path
+    class="cloth"
+    d="M-21-27h42l4 10a5 5 0 0 1-10 0a5 5 0 0 1-10 0a5 5 0 0 1-10 0a5 5 0 0 1-10 0a5 5 0 0 1-10 0z"
+  />
+  <path class="stripes" d="M-13-27h9l-1 10a5 5 0 0 1-10 0zM4-27h9l2 10a5 5 0 0 1-10 0z"/>
+  <text class="count" y="8">{count}</text>
 }

@@ -3,7 +3,7 @@
 h2 { margin: 0; font-size: 1.45rem; color: var(--cream) }
 p { margin: 0 }
 
-.advice { display: grid; gap: 1rem; color: #b9c5de }
+.advice { display: grid; gap: 1rem; color: var(--prose) }
 .advice strong { color: var(--foreground) }
 .lesson { padding-left: .9rem; border-left: 3px solid var(--marigold); color: var(--cream) }
 

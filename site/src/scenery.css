@@ -7,7 +7,7 @@
 .shelter { fill: #c99555 }
 .poles { fill: none; stroke: #5c3a1e; stroke-width: 4; stroke-linecap: round }
 .shade { fill: #5c3a1e; opacity: .3 }
-.cloth { fill: var(--cloth, var(--marigold)); transition: fill 1s }
+.cloth { fill: var(--marigold) }
 .stripes { fill: var(--cream) }
 
 .paint-0 { --wall: #47395c; --roof: #2f2944 }
