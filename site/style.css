@@ -8,11 +8,10 @@
   --background: light-dark(white, #131b2e);
   --card: light-dark(white, #1c2740);
   --popover: light-dark(white, #1c2740);
-  --secondary: light-dark(white, #2d3b5c);
-  --accent: light-dark(white, #2d3b5c);
-  --muted: light-dark(white, #2d3b5c);
+  --secondary: light-dark(white, #222f4c);
+  --accent: light-dark(white, #222f4c);
+  --muted: light-dark(white, #222f4c);
   --muted-foreground: light-dark(black, #a9b6d2);
-  --input: light-dark(black, #8d9ab8);
   --border: #33415f;
   --radius: 10px;
   --font-size: 16px;

@@ -1,6 +1,6 @@
 /* The board is as large as the window's height allows, with the panel beside it. */
 .page {
-  --board-width: clamp(20rem, (100dvh - 6.5rem) * .86, 46rem);
+  --board-width: clamp(20rem, (100dvh - 6.5rem) * .84, 50rem);
   --panel-width: 22rem;
   max-width: calc(var(--board-width) + var(--panel-width) + 5.5rem);
   margin-inline: auto;

@@ -1,5 +1,5 @@
 import test_tabs { css, open_blank_tab, open_tab }
-import ./playing { cell, click_cells, drawing }
+import ./playing { cell, click_cells, drawing, open_level }
 
 with test_tabs
 
@@ -97,4 +97,16 @@ test "the help opens and closes, and keys don't reach the game behind it" {
   tab.press("n")
   tab.press("escape")
   expect tab.count(css(".rule")) == 0 and tab.is_visible("Give me a nudge")
+}
+
+test "the page fits the window, and each button lies over its own cell" {
+  tab = open_level("lesson-5")
+  click_cells(tab, "A3")
+  for (width, height) in [(320, 640), (390, 800), (840, 700), (1366, 768)] {
+    tab.resize(width, height)
+    expect not tab.overflows_horizontally(css("html"))
+    button = tab.bounding_box(cell("D5"))
+    tile = tab.bounding_box(css("[data-cell='23'] .cobbles"))
+    expect (button.x - tile.x).abs() < 4.0 and (button.y - tile.y).abs() < 4.0
+  }
 }

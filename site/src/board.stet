@@ -4,7 +4,7 @@ import ./dash_layer { Runners, Tracks }
 import ./game
 import ./geometry { cell_size, margin }
 import ./hint_layer { HintLayer }
-import ./map { Crowd, Signs, Tiles }
+import ./map { Crowd, Signs, Stations, Tiles }
 import ./train { Train, train_height }
 
 pub view Board() {
@@ -20,15 +20,16 @@ pub view Board() {
     >
       <rect class="curb" x="-4" y="-4" width={@span + 8} height={@span + 8} rx="14"/>
       <Signs outlook={game.outlook}/>
-      <Tiles outlook={game.outlook}/>
+      <g class="tiles" class.dimmed={game.is_solved}><Tiles outlook={game.outlook}/></g>
       <g transform="translate(0 {@span})">
         <Train track_length={@span} seats={game.district.people().size} passengers={@aboard}/>
       </g>
+      if game.hint is none {
+        <Tracks district={game.district} runners={game.runners} time={dash_clock.time}/>
+      }
       <HintLayer/>
+      <Stations district={game.district}/>
       if game.is_solved {
-        if game.hint is none {
-          <Tracks district={game.district} runners={game.runners} time={dash_clock.time}/>
-        }
         <Runners district={game.district} runners={game.runners} time={dash_clock.time}/>
       } else {
         <Crowd outlook={game.outlook}/>

@@ -64,7 +64,15 @@ test "the train fills as people arrive, and the rain stops" with test_tabs {
   expect tab.count(css(".seat")) == 3 and tab.count(css(".passenger")) == 0
   solve_second_lesson(tab)
   wait(2s)
-  expect tab.texts(css(".passenger")) == ["0", "2"]
+  expect tab.texts(css(".passenger")) == ["0", "2"] and tab.count(css(".rain.over")) == 0
   wait(2s)
   expect tab.texts(css(".passenger")) == ["0", "2", "0"] and tab.count(css(".rain.over")) == 1
+}
+
+test "going back to a solved map doesn't resume its dash" with test_tabs {
+  tab = open_level("lesson-2")
+  solve_second_lesson(tab)
+  tab.click("Next puzzle")
+  tab.back()
+  expect tab.texts(css(".gone")) == ["0", "2", "0"] and tab.count(css(".passenger")) == 3
 }

@@ -18,3 +18,8 @@ pub action play(duration: F64) {
 
   @time = long_after
 }
+
+pub fn skip_to_end() {
+  play.stop()
+  @time = long_after
+}

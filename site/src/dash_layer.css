@@ -1,5 +1,8 @@
-.track { fill: none; stroke-width: 4; stroke-linecap: round; stroke-linejoin: round; filter: drop-shadow(0 0 1.5px var(--ink)) drop-shadow(0 0 1px var(--ink)) }
-.gone { opacity: .45 }
+polyline { fill: none; stroke-linecap: round; stroke-linejoin: round }
+.casing { stroke: var(--ink); stroke-width: 8 }
+.track { stroke-width: 5.5 }
+.gone circle { stroke: var(--ink); stroke-width: 3 }
+.gone text { fill: var(--ink); font-size: 34px }
 .splash { fill: none; stroke: white; stroke-width: 4; opacity: 0 }
 
 @media (prefers-reduced-motion: no-preference) {

@@ -9,33 +9,40 @@ pub view Tracks(district: District, runners: [Runner], time: F64) {
   for runner in runners {
     (steps, _) = runner.steps_at(time)
     (x, y) = position(district, runner, time)
+    so_far =
+      "{points(district, [runner.start] + runner.route[..steps])} {x.to_fixed(0)},{y.to_fixed(0)}"
     lane = lane_of(runners, runner)
-    <polyline
-      class="track"
-      data-from={runner.start}
-      points="{points(district, [runner.start] + runner.route[..steps])} {x.to_fixed(0)},{y.to_fixed(0)}"
-      transform="translate({lane} {lane})"
-      stroke="hsl({hue(runner.start)} 85% 74%)"
-    />
+    <g transform="translate({lane} {lane})">
+      <polyline class="casing" points={so_far}/>
+      <polyline
+        class="track"
+        data-from={runner.start}
+        points={so_far}
+        stroke="hsl({hue(runner.start)} 85% 74%)"
+      />
+    </g>
   }
 }
 
 // Tracks are spread across the street, so that those which share it don't hide each other.
 fn lane_of(runners: [Runner], runner: Runner) -> Int {
   place = runners.count(other => other.start < runner.start)
-  (2 * place + 1 - runners.size) * min(5, 40 / runners.size)
+  (2 * place + 1 - runners.size) * 20 / max(runners.size, 5)
 }
 
 // A runner's coat counts the drops as they land, and their number stays behind to compare.
 pub view Runners(district: District, runners: [Runner], time: F64) {
   <g aria-hidden="true">
     for runner in runners {
-      <g
-        data-cell={runner.start}
-        class.gone={time >= runner.sets_off}
-        transform={move_to(district, runner.start)}
-      >
-        <Person number={runner.soaking()} variety={runner.start} verdict={:met}/>
+      <g data-cell={runner.start} transform={move_to(district, runner.start)}>
+        if time < runner.sets_off {
+          <Person number={runner.soaking()} variety={runner.start} verdict={:met}/>
+        } else {
+          <g class="gone">
+            <circle r="29" fill="hsl({hue(runner.start)} 85% 74%)"/>
+            <text>{runner.soaking()}</text>
+          </g>
+        }
       </g>
     }
     for runner in runners if runner.is_running(time) {

@@ -41,6 +41,9 @@ task load_level {
   restart on @level
 
   wanted = @level
+  dash_clock.skip_to_end()
+  if @loaded_level == wanted { return }
+
   from_worker = if wanted is :lesson(_) { none } else { await worker.run(() => wanted.puzzle()) }
 
   // A lesson takes no time to make here. A district does, but that's better than having none.

@@ -2,6 +2,10 @@
 
 .initial { fill: #7f8dae; font-size: 17px; font-weight: 400 }
 
+@media (max-width: 30rem) {
+  .initial { font-size: 24px }
+}
+
 .face { fill: #f1f6ff; transition: fill .2s }
 .count { fill: var(--ink); font-size: 31px }
 .sign[data-verdict=met] rect { fill: var(--met) }

@@ -1,17 +1,17 @@
 // The district as it stands: its cells, and the signs round its edge.
 import ./clues { Outlook, read_sign }
-import ./district { Street }
+import ./district { District, Street }
 import ./geometry { margin, middle_of, move_to }
 import ./names { street_initial, street_name }
 import ./person { Person }
 import ./scenery { Awning, Building, Cobbles, Ground, Puddle, Station }
 
 pub view Tiles(outlook: Outlook) {
-  for cell, lot in outlook.district.lots key cell {
+  for cell, lot in outlook.district.lots if lot != :station key cell {
     <g class="tile" data-cell={cell} transform={move_to(outlook.district, cell)} aria-hidden="true">
       match lot {
         :building => <Building variety={cell}/>
-        :station => <Station/>
+        :station => {}
         :person(_) => <Ground class="spot"/>
         :paving => match outlook.marks[cell] {
           :undecided => <Cobbles/>
@@ -23,7 +23,15 @@ pub view Tiles(outlook: Outlook) {
   }
 }
 
-// The people have a layer of their own, so that no route is drawn over a number.
+// The station and the people are layers of their own, so that no route is drawn over them.
+pub view Stations(district: District) {
+  for cell, lot in district.lots if lot == :station key cell {
+    <g class="tile" data-cell={cell} transform={move_to(district, cell)} aria-hidden="true">
+      <Station/>
+    </g>
+  }
+}
+
 pub view Crowd(outlook: Outlook) {
   <g class="crowd" aria-hidden="true">
     for cell in outlook.district.people() {

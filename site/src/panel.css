@@ -9,5 +9,8 @@ p { margin: 0 }
 
 @media (max-width: 52rem) {
   .panel { gap: .75rem; padding-top: 0 }
-  h2 { font-size: 1.2rem }
+  hgroup { display: flex; flex-wrap: wrap; align-items: baseline; justify-content: space-between; gap: 0 .75rem }
+  h2 { font-size: 1.1rem }
+  .standing { font-size: .85rem }
+  .lesson { order: -1 }
 }

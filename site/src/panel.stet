@@ -18,7 +18,9 @@ pub view Panel() {
     match game.hint {
       some(:range(cell)) => <RangeCard cell={cell}/>
       some(:nudge(nudge, is_explained)) => <NudgeCard nudge={nudge} is_explained={is_explained}/>
-      none if game.is_solved => <p class="advice">"Click a person to see their way home."</p>
+      none if game.is_solved => <p class="advice">
+        "Click a number to trace that person's way home."
+      </p>
       none => <Advice/>
     }
   </section>

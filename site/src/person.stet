@@ -21,6 +21,7 @@ const hats: List<Text> = [
   "M-13-4q0-15 13-15t13 11h8v4z",
   "M-14-3q0-12 10-14a4.5 4.5 0 1 1 8 0q10 2 10 14z",
   "M-18-3v-4h7v-13h22v13h7v4z",
+  "M-12-4q-9-2-4-8q14-11 28-3q6 5 0 11z",
 ]
 
 pub view Head(variety: Int) {

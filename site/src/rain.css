@@ -1,4 +1,4 @@
-.rain { --fall: 1.5s; position: fixed; inset: 0; z-index: -1; overflow: hidden; opacity: .2; transition: opacity 4s ease-in }
+.rain { --fall: 1.5s; position: fixed; inset: 0; z-index: -1; overflow: hidden; opacity: .2; transition: opacity 1.5s }
 [data-weather=shower] { --fall: 1.15s; opacity: .24 }
 [data-weather=downpour] { --fall: .9s; opacity: .28 }
 [data-weather=cloudburst] { --fall: .7s; opacity: .32 }
@@ -21,3 +21,14 @@
 }
 
 @keyframes fall { to { transform: skewX(-10deg) translateY(var(--tile)) } }
+
+.sunset {
+  position: fixed;
+  inset: 0;
+  z-index: -1;
+  background: radial-gradient(110% 95% at 85% 115%, #f5a62399, #d4567a55 40%, #6a4bb02b 70%, transparent);
+  opacity: 0;
+  transition: opacity 2s;
+}
+
+.shining { opacity: 1 }

@@ -1,4 +1,5 @@
-// The rain behind the page. It's heavier in harder weather, and stops when the map is solved.
+// The rain behind the page. It's heavier in harder weather, and clears once everyone is aboard.
+import ./dash_clock
 import ./game
 
 pub view Rain() {
@@ -7,5 +8,8 @@ pub view Rain() {
     :district(it, _) => it.name
   }
 
-  <div class="rain" class.over={game.is_ready and game.is_solved} data-weather={@weather}></div>
+  live is_over = game.is_ready and game.is_solved and not dash_clock.play.running
+
+  <div class="rain" class.over={@is_over} data-weather={@weather}></div>
+  <div class="sunset" class.shining={@is_over}></div>
 }
