@@ -54,7 +54,8 @@ test "the map can be played by keys alone, and the arrows stop at its edge" {
   tab = open_tab("/")
   tab.focus(cell("A1"))
   for key in [
-    "left", "down", "enter", "down", "a", "right", "o", "backspace", "right", "right", "right", "o",
+    "left", "down", each("enter", "space"), "down", "a", "right", "o", "backspace", "right",
+    "right", "right", "o",
   ] {
     tab.press(key)
   }
@@ -109,4 +110,9 @@ test "the page fits the window, and each button lies over its own cell" {
     tile = tab.bounding_box(css("[data-cell='23'] .cobbles"))
     expect (button.x - tile.x).abs() < 4.0 and (button.y - tile.y).abs() < 4.0
   }
+}
+
+test "random clicks, keys and reloads never break the page" {
+  set_time_limit(120s)
+  open_level("lesson-4").run_random_steps(80)
 }

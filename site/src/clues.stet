@@ -2,7 +2,7 @@
 import ./district { District, Sign }
 import ./forecast { Forecast, Goal }
 import ./marks { Mark, can_become, fewest_awnings, most_awnings }
-import ./routes { is_least_soaking, numbers_fit }
+import ./routes { can_get_home, is_least_soaking, numbers_fit }
 
 // The rules of the puzzle.
 pub spec fn is_solution(district: District, awnings: [Bool]) -> Bool {
@@ -59,6 +59,14 @@ pub fn Outlook.read_person(self, cell: Int) -> Reading {
   claim if @best.goal == :station {
     is_least_soaking(@district, most_awnings(@district, @marks), cell, result.low)
       and is_least_soaking(@district, fewest_awnings(@district, @marks), cell, result.high)
+  }
+
+  // However the rest is decided, the person's soaking is within the range.
+  claim every layout: [Bool] {
+    if @best.goal == :station and can_become(@district, @marks, layout) {
+      can_get_home(@district, layout, cell, result.high)
+        and not can_get_home(@district, layout, cell, result.low - 1)
+    }
   }
 
   // A player who has made no mistake is never told that they have.

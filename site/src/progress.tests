@@ -82,3 +82,11 @@ test "a bad link says so, and damaged saves are passed over" {
   tab.reload()
   expect drawing(tab) == "p#p./.##./..../##S#"
 }
+
+test "the game goes on when the browser can't save" {
+  tab = open_level("lesson-1")
+  click_cells(tab, "A2")
+  tab.set_storage_full(true)
+  click_cells(tab, "A3 B3 C3")
+  expect tab.texts(css(".standing")) == ["Solved"]
+}
