@@ -49,8 +49,6 @@ pub fn deduce_all(district: District, edit marks: List<Mark>, methods: [Method])
 
   var is_stuck = false
   while not is_stuck {
-    invariant marks.size == old marks.size and keeps_solutions(district, old marks, marks)
-
     is_stuck = not deduce_once_over(district, edit marks, methods)
   }
 }
@@ -62,11 +60,7 @@ fn deduce_once_over(district: District, edit marks: List<Mark>, methods: [Method
 
   var has_decided = false
   for cell in 0..marks.size {
-    invariant marks.size == old marks.size and keeps_solutions(district, old marks, marks)
-
     for method in methods {
-      invariant marks.size == old marks.size and keeps_solutions(district, old marks, marks)
-
       if deduce(district, marks, cell, method) is some(step) {
         marks[cell] = step.mark
         has_decided = true

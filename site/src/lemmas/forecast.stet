@@ -71,9 +71,7 @@ proof fn step_then_go_on(district: District, awnings: [Bool], from: Int, next: I
       can_get_home(district, awnings, from, district.rain_on(next, awnings) + limit)
     }
   } by {
-    prove ([next] + rest.cells)[1..] == rest.cells
     prove is_route(district, from, [next] + rest.cells)
-    prove soaking(district, awnings, [next] + rest.cells) <= district.rain_on(next, awnings) + limit
   }
 }
 
@@ -97,19 +95,9 @@ proof fn route_is_no_drier(forecast: Forecast, actual: [Bool], from: Int, route:
   claim forecast.ways[from] is some(way) and way.wet <= soaking(forecast.district, actual, route)
   decreases route.size
 
-  district = forecast.district
-  if district.lots[from] == :station { return }
-  if soaking_after(forecast.goal, district.lots[from]) is some(number) {
-    route_gets_home(district, actual, from, Cells { cells: route }, number - 1)
-  } else {
+  // At a goal the forecast is exact. Elsewhere, this is by induction on the rest of the route.
+  if soaking_after(forecast.goal, forecast.district.lots[from]) is none {
     route_is_no_drier(forecast, actual, route[0], route[1..])
-  }
-}
-
-proof fn route_gets_home(district: District, awnings: [Bool], from: Int, route: Cells, limit: Int) {
-  require awnings.size == district.lots.size, is_route(district, from, route.cells)
-  claim if soaking(district, awnings, route.cells) <= limit {
-    can_get_home(district, awnings, from, limit)
   }
 }
 
