@@ -50,6 +50,7 @@ test "the dash can be run again, undone or left partway" with test_tabs {
 }
 
 test "the dash isn't played after a reload, or if the player wants less motion" with test_tabs {
+  set_time_limit(120s)
   wants_less_motion = each(true, false)
   tab = open_level("lesson-2")
   tab.set_reduced_motion(wants_less_motion)

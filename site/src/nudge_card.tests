@@ -32,6 +32,11 @@ test "a nudge about a sign lights up its street" {
   ]
   expect ["x", "y", "width", "height"].filter_map(name => tab.attribute(css(".spotlight"), name))
     == ["0", "200", "400", "100"]
+
+  click_cells(tab, "C1 C3")
+  expect ask_twice(tab)[1] == "Candle Lane already has its 2 awnings, so C2 is open."
+  expect ["x", "y", "width", "height"].filter_map(name => tab.attribute(css(".spotlight"), name))
+    == ["200", "0", "100", "400"]
 }
 
 test "a nudge draws the shortcut that an awning would make" {

@@ -40,6 +40,7 @@ test "a district's signs are drawn on their own streets, and judge the marks the
   expect tab.texts(css(".initial, .sign text"))
     == ["A", "B", "3", "1", "1", "3", "2", "3", "4", "5"]
   expect tab.texts(css(".crowd text")) == ["3", "1", "2", "1", "1", "1"]
+  expect tab.attribute(css(".sign[aria-label^=First]"), "transform") == "translate(-31 50)"
   click_cells(tab, "E2 E5")
   expect tab.attribute(css(".sign[data-verdict=broken]"), "aria-label")
     == "Eel Lane has 1 awning. You've marked 2."
@@ -67,8 +68,9 @@ test "two tabs on one level share their marks, and one's Undo can't erase the ot
   click_cells(first, "A2")
   click_cells(elsewhere, "A1")
   expect first.is_enabled("Undo")
+  first.click("Give me a nudge")
   click_cells(second, "A3")
-  expect first.is_disabled("Undo")
+  expect first.is_disabled("Undo") and first.is_visible("Give me a nudge")
   click_cells(first, "B3")
   expect drawing(second) == "p#p./A##./AA../##S#"
   elsewhere.reload()
