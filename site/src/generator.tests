@@ -1,3 +1,4 @@
+import ./names { person_name }
 import ./puzzle { Puzzle }
 import ./sketch { district_from }
 
@@ -15,6 +16,18 @@ test "each weather gives a puzzle of its size, with people, and signs on only so
   expect district.lots.count(lot => lot == :station) == 1
   expect district.lots.count(lot => lot is :person(_)) >= 3
   expect 1 <= district.signs.size < 2 * district.side
+}
+
+// The map has room for one sign on a street, and a nudge tells people apart by their names.
+test "a draft in any weather is a puzzle that the page can show" (weather: Weather, seed: u32) {
+  set_time_limit(120s)
+  var rng = random.new(seed)
+  district = draft(weather, edit rng)
+  expect Puzzle.of(district) is not none
+  expect Set.of(district.signs.map(sign => sign.street)).size == district.signs.size
+
+  names = district.people().map(cell => person_name(district, cell))
+  expect 0 < names.size == Set.of(names).size
 }
 
 // People have links to these and marks saved on them, so a change to the generator has a cost.
