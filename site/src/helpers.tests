@@ -12,8 +12,8 @@ pub fn marks_from(picture: Str) -> List<Mark> {
 
 // Each weather's first district, which takes a while to generate. links.tests holds it to these.
 pub table first_sketch(weather: Weather) -> Str {
-  :drizzle => ". . . . 3 =3 / . # 1 . . / . . . . 2 / 1 1 . . # / # 1 . S . / - - =3 =1 =1"
-  :shower => "3 2 . . # . / # 3 # 1 . 1 / . . 2 . . . =2 / 1 . 1 0 . 0 =2 / . . # . . # / . 0 . S . . =2 / - - - - - =2"
-  :downpour => ". . 5 # 3 2 . =2 / # . . 3 . 2 . =3 / 4 . . 3 . # 1 / 3 . 3 3 # 1 . / # . . . 1 . . / . . 2 . . # . =3 / # . . 2 . . S / - =5 =3 - - - -"
+  :drizzle    => ". . . . 3 =3 / . # 1 . . / . . . . 2 / 1 1 . . # / # 1 . S . / - - =3 =1 =1"
+  :shower     => "3 2 . . # . / # 3 # 1 . 1 / . . 2 . . . =2 / 1 . 1 0 . 0 =2 / . . # . . # / . 0 . S . . =2 / - - - - - =2"
+  :downpour   => ". . 5 # 3 2 . =2 / # . . 3 . 2 . =3 / 4 . . 3 . # 1 / 3 . 3 3 # 1 . / # . . . 1 . . / . . 2 . . # . =3 / # . . 2 . . S / - =5 =3 - - - -"
   :cloudburst => ". 3 . . # 3 . # =3 / . 3 . 2 . 2 2 # =3 / 4 . . . . . . . / . 4 . . . 1 . # =1 / 4 . . 1 . . 1 # / . . 2 . # . . 1 / . . # . . . # 1 / 3 3 # . # 0 S . / - - - =5 - - =2 =1"
 }

@@ -27,6 +27,14 @@ pub fn nudge_for(puzzle: Puzzle, marks: [Mark]) -> Nudge? {
     puzzle.district.has(nudge.cell) and nudge.mark == puzzle.right_mark(nudge.cell)
   }
 
+  // Wrong marks come first, and the player is told just how many there are.
+  spec wrong = range_list(0, marks.size).count(cell => puzzle.is_wrong(marks, cell))
+  claim if wrong > 0 {
+    result is some(nudge)
+      and puzzle.is_wrong(marks, nudge.cell)
+      and nudge.pointer == "You have {wrong.with_noun("wrong mark", "wrong marks")}."
+  }
+
   mistakes = puzzle.mistakes(marks)
   if mistakes.first() is some(cell) { return correction(puzzle, cell, mistakes.size) }
   explain(puzzle.district, marks, try next_deduction(puzzle.district, marks))

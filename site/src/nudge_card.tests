@@ -64,3 +64,20 @@ test "the N key alone solves a district" {
   for _ in 0..15 * 3 { tab.press("n") }
   expect tab.texts(css(".standing")) == ["Solved"]
 }
+
+test "a nudge counts every wrong mark, of either kind, and none that's right" {
+  tab = open_level("lesson-1")
+  click_cells(tab, "A2 D3 D3 D2 B3 B3 D1")
+  expect ask_twice(tab)
+    == ["You have 3 wrong marks.", "The mark on D1 is wrong. That cell is open."]
+}
+
+test "a saved mark on a building isn't called wrong, since nobody could take it back" {
+  tab = open_level("lesson-1")
+  marks = `"undecided", "awning"` + `, "undecided"`.repeat(14)
+  tab.store(:local, "driest-way-home", `{"marks": {"lesson-1": [` + marks + `]}}`)
+  tab.reload()
+  expect ask_twice(tab)[0] == "Look at Ada's ways to the station."
+  tab.click("Mark it for me")
+  expect drawing(tab) == "p#p./A##./..../##S#"
+}

@@ -25,11 +25,26 @@ pub fn Puzzle.right_mark(self, cell: Int) -> Mark {
   if @answer[cell] { :awning } else { :open }
 }
 
-// The cells whose marks are wrong.
+// An awning where the solution has none, or an open mark where it has one.
+pub spec fn Puzzle.is_wrong(self, marks: [Mark], cell: Int) -> Bool {
+  require marks.size == @answer.size
+
+  @district.has(cell)
+    and @district.lots[cell] == :paving
+    and marks[cell] == if @answer[cell] { Mark.open } else { Mark.awning }
+}
+
+// The cells whose marks are wrong, each once and in reading order.
 pub fn Puzzle.mistakes(self, marks: [Mark]) -> List<Int> {
   require marks.size == @answer.size
-  claim every cell in result { @district.has(cell) }
-  claim if result.is_empty() { can_become(@district, marks, @answer) }
+  claim result == range_list(0, marks.size).filter(cell => @is_wrong(marks, cell))
 
-  @district.cells().filter(cell => marks[cell] != :undecided and marks[cell] != @right_mark(cell))
+  // The player is told of a mistake just when some mark has to be taken back.
+  claim result.is_empty() == can_become(@district, marks, @answer)
+
+  @district.cells().filter(cell => {
+    @district.lots[cell] == :paving
+      and marks[cell] != :undecided
+      and marks[cell] != @right_mark(cell)
+  })
 }
