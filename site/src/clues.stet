@@ -1,7 +1,7 @@
 // Judges each clue against the player's marks.
 import ./district { District, Sign }
-import ./forecast { Forecast, Goal }
-import ./marks { Mark, can_become, fewest_awnings, most_awnings }
+import ./forecast { Forecast, Goal, can_reach }
+import ./marks { Mark, builds_on, can_become, fewest_awnings, most_awnings }
 import ./routes { can_get_home, is_least_soaking, numbers_fit }
 
 // The rules of the puzzle.
@@ -17,6 +17,23 @@ pub spec fn is_dead_end(district: District, marks: [Mark]) -> Bool {
   not any answer: [Bool] {
     is_solution(district, answer) and can_become(district, marks, answer)
   }
+}
+
+// Whether a person's number is outside their range, by the routes to this goal.
+pub spec fn breaks_number(district: District, marks: [Mark], cell: Int, goal: Goal) -> Bool {
+  require marks.size == district.lots.size
+
+  district.lots.get(cell) is some(:person(number))
+    and (not can_reach(district, most_awnings(district, marks), goal, cell, number)
+      or can_reach(district, fewest_awnings(district, marks), goal, cell, number - 1))
+}
+
+// Whether a street has too many awnings for its sign, or too little room for them.
+pub spec fn breaks_sign(district: District, marks: [Mark], sign: Sign) -> Bool {
+  require marks.size == district.lots.size
+
+  district.awnings_on(sign.street, fewest_awnings(district, marks)) > sign.awnings
+    or district.awnings_on(sign.street, most_awnings(district, marks)) < sign.awnings
 }
 
 // What a clue asks for, and the range that the marks still leave for it.
@@ -72,6 +89,14 @@ pub fn Outlook.read_person(self, cell: Int) -> Reading {
   // A player who has made no mistake is never told that they have.
   claim if result.verdict() == :broken { is_dead_end(@district, @marks) }
 
+  // More marks never mend a broken number.
+  claim (result.verdict() == :broken) == breaks_number(@district, @marks, cell, @best.goal)
+  claim every later: [Mark] {
+    if result.verdict() == :broken and builds_on(@district, later, @marks) {
+      breaks_number(@district, later, cell, @best.goal)
+    }
+  }
+
   :person(number) = @district.lots[cell] else panic("nobody stands here")
   Reading {
     wanted: number,
@@ -83,6 +108,19 @@ pub fn Outlook.read_person(self, cell: Int) -> Reading {
 pub fn read_sign(district: District, marks: [Mark], sign: Sign) -> Reading {
   require marks.size == district.lots.size
   claim if district.signs.has(sign) and result.verdict() == :broken { is_dead_end(district, marks) }
+  claim (result.verdict() == :broken) == breaks_sign(district, marks, sign)
+  claim every later: [Mark] {
+    if result.verdict() == :broken and builds_on(district, later, marks) {
+      breaks_sign(district, later, sign)
+    }
+  }
+
+  // A green sign is right however the rest is decided.
+  claim every layout: [Bool] {
+    if result.verdict() == :met and can_become(district, marks, layout) {
+      district.awnings_on(sign.street, layout) == sign.awnings
+    }
+  }
 
   Reading {
     wanted: sign.awnings,

@@ -91,8 +91,18 @@ pub fn Forecast.soaking_of_person(self, from: Int) -> Int {
     }
   }
 
+  // The same holds of routes to the goal, whether or not other people's numbers are right.
+  claim every layout: [Bool] {
+    if includes(layout, @awnings) { can_reach(@district, layout, @goal, from, result) }
+  }
+
+  claim every layout: [Bool] {
+    if includes(@awnings, layout) { not can_reach(@district, layout, @goal, from, result - 1) }
+  }
+
   way = best_step(@district, @awnings, @ways, from) else panic("someone is walled in")
   proof step_sets_limits(self, from, way)
+  proof step_sets_limits_to_goal(self, from, way)
   way.wet
 }
 
@@ -111,6 +121,40 @@ pub fn Forecast.walk_to_goal(self, from: Int) -> List<Int> {
 pub spec fn can_be_trusted(forecast: Forecast, actual: [Bool]) -> Bool {
   actual.size == forecast.awnings.size
     and (forecast.goal == :station or numbers_fit(forecast.district, actual))
+}
+
+// Whether some route from this cell to the goal comes to at most `limit`.
+pub spec fn can_reach(
+  district: District,
+  awnings: [Bool],
+  goal: Goal,
+  from: Int,
+  limit: Int,
+) -> Bool {
+  require awnings.size == district.lots.size
+
+  any route: Cells {
+    soaking_to_goal(district, awnings, goal, from, route.cells) is some(wet) and wet <= limit
+  }
+}
+
+// How wet a route is as far as the goal, plus the number of any person that it stops at. It's none
+// if the route doesn't get there.
+spec fn soaking_to_goal(
+  district: District,
+  awnings: [Bool],
+  goal: Goal,
+  from: Int,
+  route: [Int],
+) -> Int? {
+  require awnings.size == district.lots.size
+  decreases route.size
+
+  next = try route.first()
+  if not is_step(district, from, next) { return none }
+  rain = district.rain_on(next, awnings)
+  if soaking_after(goal, district.lots[next]) is some(rest) { return rain + rest }
+  rain + try soaking_to_goal(district, awnings, goal, next, route[1..])
 }
 
 // How much wetter someone gets after reaching this lot, if that's known without walking on.

@@ -35,3 +35,11 @@ pub spec fn can_become(district: District, marks: [Mark], awnings: [Bool]) -> Bo
     and includes(most_awnings(district, marks), awnings)
     and includes(awnings, fewest_awnings(district, marks))
 }
+
+// Whether `later` has every mark that `earlier` has.
+pub spec fn builds_on(district: District, later: [Mark], earlier: [Mark]) -> Bool {
+  later.size == district.lots.size
+    and earlier.size == district.lots.size
+    and includes(most_awnings(district, earlier), most_awnings(district, later))
+    and includes(fewest_awnings(district, later), fewest_awnings(district, earlier))
+}

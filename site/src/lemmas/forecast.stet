@@ -145,3 +145,76 @@ proof fn no_step_is_drier(forecast: Forecast, actual: [Bool], from: Int, way: Wa
     route_is_no_drier(forecast, actual, route.cells[0], route.cells[1..])
   }
 }
+
+proof fn step_sets_limits_to_goal(forecast: Forecast, from: Int, way: Way) {
+  require forecast.district.has(from)
+  require is_best_step(forecast.district, forecast.awnings, forecast.ways, from, way)
+  claim every actual: [Bool] {
+    if includes(actual, forecast.awnings) {
+      can_reach(forecast.district, actual, forecast.goal, from, way.wet)
+    }
+  } by {
+    step_reaches_goal(forecast, actual, from, way)
+  }
+
+  claim every actual: [Bool] {
+    if includes(forecast.awnings, actual) {
+      not can_reach(forecast.district, actual, forecast.goal, from, way.wet - 1)
+    }
+  } by {
+    prove every route: Cells {
+      if soaking_to_goal(forecast.district, actual, forecast.goal, from, route.cells) is some(wet) {
+        way.wet <= wet
+      }
+    } by {
+      route_to_goal_is_no_drier(forecast, actual, from, way, route.cells)
+    }
+  }
+}
+
+proof fn step_reaches_goal(forecast: Forecast, actual: [Bool], from: Int, way: Way) {
+  require forecast.district.has(from), includes(actual, forecast.awnings)
+  require is_best_step(forecast.district, forecast.awnings, forecast.ways, from, way)
+  claim can_reach(forecast.district, actual, forecast.goal, from, way.wet)
+  decreases way.steps
+
+  (district, goal) = (forecast.district, forecast.goal)
+  rest = forecast.ways[way.next] else return
+  if soaking_after(goal, district.lots[way.next]) is not none {
+    prove soaking_to_goal(district, actual, goal, from, [way.next]) is some(wet) and wet <= way.wet
+    return
+  }
+
+  step_reaches_goal(forecast, actual, way.next, rest)
+  prove every route: Cells {
+    if soaking_to_goal(district, actual, goal, way.next, route.cells) is some(wet)
+        and wet <= rest.wet {
+      can_reach(district, actual, goal, from, way.wet)
+    }
+  } by {
+    prove soaking_to_goal(district, actual, goal, from, [way.next] + route.cells) is some(whole)
+      and whole <= way.wet
+  }
+}
+
+proof fn route_to_goal_is_no_drier(
+  forecast: Forecast,
+  actual: [Bool],
+  from: Int,
+  best: Way?,
+  route: [Size],
+) {
+  require forecast.district.has(from), includes(forecast.awnings, actual)
+  require is_best_step(forecast.district, forecast.awnings, forecast.ways, from, best)
+  claim if soaking_to_goal(forecast.district, actual, forecast.goal, from, route) is some(wet) {
+    best is some(way) and way.wet <= wet
+  }
+
+  decreases route.size
+
+  if route.first() is some(next)
+      and forecast.district.has(next)
+      and soaking_after(forecast.goal, forecast.district.lots[next]) is none {
+    route_to_goal_is_no_drier(forecast, actual, next, forecast.ways[next], route[1..])
+  }
+}
