@@ -1,7 +1,7 @@
 // What the player has decided so far. There's a mark for every cell, but only those on paving
 // count.
 import json { Json }
-import ./district { District }
+import ./district { District, Lot }
 import ./routes { includes }
 
 pub type Mark = undecided | awning | open
@@ -42,4 +42,8 @@ pub spec fn builds_on(district: District, later: [Mark], earlier: [Mark]) -> Boo
     and earlier.size == district.lots.size
     and includes(most_awnings(district, earlier), most_awnings(district, later))
     and includes(fewest_awnings(district, later), fewest_awnings(district, earlier))
+}
+
+pub spec fn is_undecided(district: District, marks: [Mark], cell: Int) -> Bool {
+  district.lots.get(cell) == Lot.paving and marks.get(cell) == Mark.undecided
 }

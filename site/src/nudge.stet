@@ -1,8 +1,8 @@
 // A nudge points out a wrong mark, or else the next cell that can be worked out and why.
-import ./clues { Outlook, Reading }
+import ./clues { Outlook, Reading, is_solution }
 import ./district { District, Sign }
 import ./forecast { Goal }
-import ./marks { Mark }
+import ./marks { Mark, fewest_awnings }
 import ./names { cell_name, person_name, street_name }
 import ./puzzle { Puzzle }
 import ./solver { Deduction, Reason, next_deduction }
@@ -25,6 +25,20 @@ pub fn nudge_for(puzzle: Puzzle, marks: [Mark]) -> Nudge? {
   // Whatever the player has marked, following a nudge never leads them wrong.
   claim if result is some(nudge) {
     puzzle.district.has(nudge.cell) and nudge.mark == puzzle.right_mark(nudge.cell)
+  }
+
+  // There's a nudge until all of the paving is rightly marked, so an unsolved map always has one.
+  claim (result is none) == every cell, lot in puzzle.district.lots {
+    if lot == :paving { marks[cell] == puzzle.right_mark(cell) }
+  }
+
+  claim if result is none {
+    is_solution(puzzle.district, fewest_awnings(puzzle.district, marks))
+  }
+
+  // Its mark is one that the player can make, and hasn't.
+  claim if result is some(nudge) {
+    puzzle.district.lots[nudge.cell] == :paving and marks[nudge.cell] != nudge.mark
   }
 
   // Wrong marks come first, and the player is told just how many there are.

@@ -1,4 +1,6 @@
 import random
+import ./generator { Weather }
+import ./helpers { first_puzzle }
 import ./levels { LessonNumber, Level }
 import ./marks { blank_marks }
 import ./sketch { district_from }
@@ -17,6 +19,27 @@ test "nudges alone solve a puzzle, from any muddle of marks" (lesson: LessonNumb
   }
 
   expect marks.map(mark => mark == :awning) == puzzle.answer
+}
+
+test "nudges alone mark each paved cell of a district once, in every weather" {
+  puzzle = first_puzzle(each(Weather.all))
+  var marks = blank_marks(puzzle.district)
+  for _ in 0..puzzle.district.lots.count(lot => lot == :paving) {
+    nudge = try nudge_for(puzzle, marks)
+    place = cell_name(puzzle.district, nudge.cell)
+    endings: List<Text> = if puzzle.answer[nudge.cell] {
+      ["has an awning", "has one"]
+    } else {
+      ["is open"]
+    }
+
+    expect endings.any(ending => nudge.explanation.ends_with("{place} {ending}."))
+    expect nudge.shortcut.is_empty() or nudge.shortcut.has(nudge.cell)
+    marks[nudge.cell] = nudge.mark
+  }
+
+  expect marks.map(mark => mark == :awning) == puzzle.answer
+  expect nudge_for(puzzle, marks) is none
 }
 
 fn first_nudge(sketch: Str) -> Nudge {

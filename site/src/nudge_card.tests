@@ -81,3 +81,10 @@ test "a saved mark on a building isn't called wrong, since nobody could take it 
   tab.click("Mark it for me")
   expect drawing(tab) == "p#p./A##./..../##S#"
 }
+
+test "the N key alone solves the largest kind of district too" {
+  set_time_limit(120s)
+  tab = open_level("cloudburst-1")
+  for _ in 0..tab.count(css(".cobbles")) * 3 { tab.press("n") }
+  expect tab.texts(css(".standing")) == ["Solved"]
+}

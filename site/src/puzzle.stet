@@ -1,13 +1,19 @@
 import ./clues { is_solution, is_solved }
 import ./district { District }
-import ./marks { Mark, blank_marks, can_become, fewest_awnings, most_awnings }
-import ./solver { Method, deduce_all }
+import ./marks { Mark, blank_marks, can_become, fewest_awnings, is_undecided, most_awnings }
+import ./solver { Method, deduce_all, nothing_follows }
 
 // A district that has exactly one solution. The page only ever plays one of these.
 pub type Puzzle { pub readonly district: District, pub readonly answer: List<Bool> }
   claim is_solution(@district, @answer)
   claim every other: [Bool] {
     if is_solution(@district, other) { other == @answer }
+  }
+  // Nobody has to guess, whichever right marks they've made so far.
+  claim every marks: [Mark] {
+    if can_become(@district, marks, @answer) and nothing_follows(@district, marks) {
+      every cell in 0..marks.size { not is_undecided(@district, marks, cell) }
+    }
   }
 
 // Gives none unless the district can be solved without guessing.

@@ -1,9 +1,11 @@
 // Solves a district as a person would, one cell at a time and with a reason for each. It supposes a
 // mark, and if that breaks a clue at once, the cell has to be the other way.
-import ./clues { Outlook, Reading, is_dead_end, is_solution, read_sign }
+import ./clues { Outlook, Reading, breaks_number, breaks_sign, is_dead_end, is_solution, read_sign }
 import ./district { District, Sign }
 import ./forecast { Goal }
-import ./marks { Mark, can_become }
+import ./marks { Mark, builds_on, can_become, is_undecided }
+
+part lemmas/solver
 
 // From the easiest: counting a street, following routes to the station, and following them just as
 // far as another person.
@@ -23,18 +25,68 @@ pub spec fn keeps_solutions(district: District, before: [Mark], after: [Mark]) -
   }
 }
 
+// Whether this method finds a clue that the marks break.
+pub spec fn breaks_clue(district: District, marks: [Mark], method: Method) -> Bool {
+  require marks.size == district.lots.size
+
+  match method {
+    :counting => any sign in district.signs { breaks_sign(district, marks, sign) }
+    :routes => any cell in 0..marks.size { breaks_number(district, marks, cell, :station) }
+    :relays => any cell in 0..marks.size {
+      breaks_number(district, marks, cell, :station_or_person)
+    }
+  }
+}
+
+// Whether either mark could go on this cell, for all that this method can tell.
+pub spec fn allows_both(district: District, marks: [Mark], cell: Int, method: Method) -> Bool {
+  require marks.size == district.lots.size, district.has(cell)
+
+  not breaks_clue(district, marks.with_item_at(cell, :awning), method)
+    and not breaks_clue(district, marks.with_item_at(cell, :open), method)
+}
+
+// Whether any further mark would be a guess.
+pub spec fn nothing_follows(district: District, marks: [Mark]) -> Bool {
+  marks.size == district.lots.size and every cell in 0..marks.size {
+    every method: Method {
+      if is_undecided(district, marks, cell) { allows_both(district, marks, cell, method) }
+    }
+  }
+}
+
+// Whether anyone who goes on from `before` until nothing follows, in whatever order and with no
+// mistake, makes every mark in `after`.
+pub spec fn leads_to(district: District, before: [Mark], after: [Mark]) -> Bool {
+  every last: [Mark] {
+    if builds_on(district, last, before)
+        and not is_dead_end(district, last)
+        and nothing_follows(district, last) {
+      builds_on(district, last, after)
+    }
+  }
+}
+
 // The next cell that can be decided, by the easiest method that decides one.
 pub fn next_deduction(district: District, marks: [Mark]) -> Deduction? {
   require marks.size == district.lots.size
   claim if result is some(step) {
     district.has(step.cell)
-      and district.lots[step.cell] == :paving
+      and is_undecided(district, marks, step.cell)
       and step.mark != :undecided
       and keeps_solutions(district, marks, marks.with_item_at(step.cell, step.mark))
   }
 
-  for method in Method.all {
+  claim (result is none) == nothing_follows(district, marks)
+
+  for tried, method in Method.all {
+    invariant every easier in Method.all[..tried] {
+      decides_none(district, marks, easier, marks.size)
+    }
+
     for cell in 0..marks.size {
+      invariant decides_none(district, marks, method, cell)
+
       if deduce(district, marks, cell, method) is some(step) { return step }
     }
   }
@@ -46,6 +98,7 @@ pub fn next_deduction(district: District, marks: [Mark]) -> Deduction? {
 pub fn deduce_all(district: District, edit marks: List<Mark>, methods: [Method]) {
   require marks.size == district.lots.size
   claim marks.size == old marks.size and keeps_solutions(district, old marks, marks)
+  claim leads_to(district, old marks, marks)
 
   var is_stuck = false
   while not is_stuck {
@@ -57,6 +110,7 @@ pub fn deduce_all(district: District, edit marks: List<Mark>, methods: [Method])
 fn deduce_once_over(district: District, edit marks: List<Mark>, methods: [Method]) -> Bool {
   require marks.size == district.lots.size
   claim marks.size == old marks.size and keeps_solutions(district, old marks, marks)
+  claim leads_to(district, old marks, marks)
 
   var has_decided = false
   for cell in 0..marks.size {
@@ -77,21 +131,37 @@ fn deduce(district: District, marks: [Mark], cell: Int, method: Method) -> Deduc
     step.cell == cell and keeps_solutions(district, marks, marks.with_item_at(cell, step.mark))
   }
 
+  claim if result is some(step) {
+    leads_to(district, marks, marks.with_item_at(cell, step.mark))
+  }
+
+  claim (result is not none)
+    == (is_undecided(district, marks, cell) and not allows_both(district, marks, cell, method))
+
   if district.lots[cell] != :paving or marks[cell] != :undecided { return none }
 
   var trial: List<Mark> = copy marks
   trial[cell] = :awning
   if broken_clue(district, trial, method) is some(reason) {
+    proof forced_mark_is_made(district, marks, cell, :open, :awning, method)
     return Deduction { cell, mark: :open, reason }
   }
 
   trial[cell] = :open
-  Deduction { cell, mark: :awning, reason: try broken_clue(district, trial, method) }
+  reason = try broken_clue(district, trial, method)
+  proof forced_mark_is_made(district, marks, cell, :awning, :open, method)
+  Deduction { cell, mark: :awning, reason }
 }
 
 fn broken_clue(district: District, marks: [Mark], method: Method) -> Reason? {
   require marks.size == district.lots.size
   claim if result is not none { is_dead_end(district, marks) }
+  claim (result is not none) == breaks_clue(district, marks, method)
+  claim every later: [Mark] {
+    if result is not none and builds_on(district, later, marks) {
+      breaks_clue(district, later, method)
+    }
+  }
 
   if method == :counting {
     for sign in district.signs {
