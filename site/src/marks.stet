@@ -7,6 +7,10 @@ import ./routes { includes }
 pub type Mark = undecided | awning | open
 pub Mark is Json
 
+pub spec fn Mark.opposite(self) -> Mark {
+  if self == :awning { :open } else { :awning }
+}
+
 pub fn blank_marks(district: District) -> List<Mark> {
   List.filled(district.lots.size, Mark.undecided)
 }

@@ -41,6 +41,11 @@ pub fn nudge_for(puzzle: Puzzle, marks: [Mark]) -> Nudge? {
     puzzle.district.lots[nudge.cell] == :paving and marks[nudge.cell] != nudge.mark
   }
 
+  // The clue that it points to is one that the other mark would break.
+  claim if result is some(nudge) and nudge.reason is some(reason) {
+    reason.is_true(puzzle.district, marks.with_item_at(nudge.cell, nudge.mark.opposite()))
+  }
+
   // Wrong marks come first, and the player is told just how many there are.
   spec wrong = range_list(0, marks.size).count(cell => puzzle.is_wrong(marks, cell))
   claim if wrong > 0 {

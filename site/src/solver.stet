@@ -16,6 +16,16 @@ pub type Reason = sign(sign: Sign) | person(cell: Int, reading: Reading, goal: G
 
 pub data Deduction { cell: Int, mark: Mark, reason: Reason }
 
+// Whether the clue that it names is on the map, and these marks break it.
+pub spec fn Reason.is_true(self, district: District, marks: [Mark]) -> Bool {
+  require marks.size == district.lots.size
+
+  match self {
+    :sign(sign) => district.signs.has(sign) and breaks_sign(district, marks, sign)
+    :person(cell, _, goal) => breaks_number(district, marks, cell, goal)
+  }
+}
+
 // Whether every solution that was still possible before a change is possible after it.
 pub spec fn keeps_solutions(district: District, before: [Mark], after: [Mark]) -> Bool {
   every answer: [Bool] {
@@ -77,6 +87,10 @@ pub fn next_deduction(district: District, marks: [Mark]) -> Deduction? {
       and keeps_solutions(district, marks, marks.with_item_at(step.cell, step.mark))
   }
 
+  claim if result is some(step) {
+    step.reason.is_true(district, marks.with_item_at(step.cell, step.mark.opposite()))
+  }
+
   claim (result is none) == nothing_follows(district, marks)
 
   for tried, method in Method.all {
@@ -135,6 +149,10 @@ fn deduce(district: District, marks: [Mark], cell: Int, method: Method) -> Deduc
     leads_to(district, marks, marks.with_item_at(cell, step.mark))
   }
 
+  claim if result is some(step) {
+    step.reason.is_true(district, marks.with_item_at(cell, step.mark.opposite()))
+  }
+
   claim (result is not none)
     == (is_undecided(district, marks, cell) and not allows_both(district, marks, cell, method))
 
@@ -156,6 +174,7 @@ fn deduce(district: District, marks: [Mark], cell: Int, method: Method) -> Deduc
 fn broken_clue(district: District, marks: [Mark], method: Method) -> Reason? {
   require marks.size == district.lots.size
   claim if result is not none { is_dead_end(district, marks) }
+  claim if result is some(reason) { reason.is_true(district, marks) }
   claim (result is not none) == breaks_clue(district, marks, method)
   claim every later: [Mark] {
     if result is not none and builds_on(district, later, marks) {
