@@ -1,16 +1,24 @@
-import test_tabs { BrowserTab, css, wait }
+import test_tabs { BrowserTab, becomes_true, css, wait }
+import ./generator { Weather }
+import ./helpers { first_puzzle }
 import ./levels { LessonNumber, Level }
+import ./names { cell_name }
 import ./playing { click_cells, drawing, open_level }
 
-test "runners arrive one at a time, exactly as wet as their numbers" (lesson: LessonNumber) {
-  puzzle = Level.lesson(lesson).puzzle()
-  runners = line_up(Forecast(puzzle.district, puzzle.answer))
+fn check_runners(puzzle: Puzzle) {
+  runners = line_up(puzzle)
   expect runners.map(runner => runner.start).sorted() == puzzle.district.people()
   for place, runner in runners {
     expect puzzle.district.lots[runner.start] == :person(runner.soaking())
     expect place == 0 or runner.arrives() - runners[place - 1].arrives() > 0.29
   }
 }
+
+test "runners arrive one at a time, exactly as wet as their numbers" (lesson: LessonNumber) {
+  check_runners(Level.lesson(lesson).puzzle())
+}
+
+test "so do the crowds in every weather" { check_runners(first_puzzle(each(Weather.all))) }
 
 fn solve_second_lesson(tab: BrowserTab) { click_cells(tab, "B1 A1 A2 A3 A4 B4") }
 
@@ -76,4 +84,37 @@ test "going back to a solved map doesn't resume its dash" with test_tabs {
   tab.click("Next puzzle")
   tab.back()
   expect tab.texts(css(".gone")) == ["0", "2", "0"] and tab.count(css(".passenger")) == 3
+}
+
+test "on a large map, each track that's drawn runs to the station, as wet as its number"
+    with test_tabs {
+  set_time_limit(120s)
+  puzzle = first_puzzle(:cloudburst)
+  district = puzzle.district
+  tab = open_level("cloudburst-1")
+  tab.set_frame_rate(10)
+  for cell, is_covered in puzzle.answer {
+    if is_covered { click_cells(tab, cell_name(district, cell)) }
+  }
+
+  expect becomes_true(30s, () => tab.count(css(".passenger")) == 18)
+  expect tab.count(css(".track")) == 18
+  station = try district.lots.find(:station)
+  for start in district.people() {
+    // The track's last point is where the runner is, which repeats the station.
+    cells =
+      cells_under(try tab.attribute(css(".track[data-from='{start}']"), "points"), district.side)
+    expect cells[0] == start and cells[cells.size - 2..] == [station, station]
+    expect cells.all(cell => district.lots[cell] != :building)
+    wet = cells[1..].count(cell => cell != station and not puzzle.answer[cell])
+    expect district.lots[start] == :person(wet)
+    expect tab.texts(css("[data-cell='{start}'] .gone")) == ["{wet}"]
+  }
+}
+
+fn cells_under(points: Str, side: Int) -> List<Int> {
+  points.split(' ').list().map(point => {
+    [x, y] = point.split(',').list().filter_map(it => it.to_int()) else panic("bad point")
+    y / 100 * side + x / 100
+  })
 }

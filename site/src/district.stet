@@ -34,8 +34,13 @@ pub fn District.cells(self) -> List<Int> {
   List.filled_by(@lots.size, cell => cell)
 }
 
-// The cells that people stand on.
-pub fn District.people(self) -> List<Int> { @cells().filter(cell => @lots[cell] is :person(_)) }
+// The cells that people stand on, each once.
+pub fn District.people(self) -> List<Int> {
+  claim every cell: Int { result.has(cell) == (@lots.get(cell) is some(:person(_))) }
+  claim every at in 1..result.size { result[at - 1] < result[at] }
+
+  @cells().filter(cell => @lots[cell] is :person(_))
+}
 
 pub fn District.is_on(self, cell: Int, street: Street) -> Bool {
   match street {

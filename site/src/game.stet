@@ -29,7 +29,7 @@ pub var hint: Hint? = none
 pub live district = @current.puzzle.district
 pub live is_solved = @current.is_solved()
 pub live outlook = Outlook(@district, @shown_marks)
-pub live runners = if @is_solved { line_up(@outlook.worst) } else { [] }
+pub live runners = if @is_solved { line_up(@current.puzzle) } else { [] }
 
 live saved_marks = progress.marks_for(@level)
 
