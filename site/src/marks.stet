@@ -15,6 +15,25 @@ pub fn blank_marks(district: District) -> List<Mark> {
   List.filled(district.lots.size, Mark.undecided)
 }
 
+// Whether there's a mark for each cell, and only paving has been decided.
+pub spec fn fits_map(district: District, marks: [Mark]) -> Bool {
+  marks.size == district.lots.size
+    and every cell, lot in district.lots { lot == :paving or marks[cell] == :undecided }
+}
+
+// These marks, without any that aren't on paving.
+pub fn on_paving(district: District, marks: [Mark]) -> List<Mark> {
+  require marks.size == district.lots.size
+  claim fits_map(district, result)
+  claim if fits_map(district, marks) { result == marks }
+
+  List.filled_by(marks.size, cell => if district.lots[cell] == :paving {
+    marks[cell]
+  } else {
+    Mark.undecided
+  })
+}
+
 pub fn count_undecided(district: District, marks: [Mark]) -> Int {
   district.cells().count(cell => district.lots[cell] == :paving and marks[cell] == :undecided)
 }

@@ -2,7 +2,7 @@
 import extra/undo
 import ./clues
 import ./district { District }
-import ./marks { Mark, blank_marks }
+import ./marks { Mark, blank_marks, fewest_awnings, fits_map, on_paving }
 import ./puzzle { Puzzle }
 
 // The mark that a click puts on an undecided cell.
@@ -30,10 +30,37 @@ pub type Round {
   history: undo.History<List<Mark>> = undo.History<List<Mark>>.new(),
   stroke: Stroke? = none,
 }
+  // Only paving is ever marked.
+  claim fits_map(@puzzle.district, @marks)
+  claim if @stroke is some(stroke) { fits_map(@puzzle.district, stroke.before) }
+
+  // A drag never paints over other work.
+  claim if @stroke is some(stroke) {
+    every cell, mark in stroke.before {
+      @marks[cell] == mark or (mark == stroke.from and @marks[cell] == stroke.to)
+    }
+  }
+
+  claim every method { identical(@puzzle, old @puzzle) }
+
+  // A solved map takes no more marks.
+  claim every method except [start_over, undo, redo] {
+    if (old self).shows_answer() { @marks == old @marks }
+  }
+
+pub spec fn Round.shows_answer(self) -> Bool {
+  @stroke is none and fewest_awnings(@puzzle.district, @marks) == @puzzle.answer
+}
 
 // Saved marks that don't fit the map are dropped.
 pub fn Round.new(puzzle: Puzzle, saved: [Mark] = []) -> Round {
-  if saved.size == puzzle.district.lots.size { return Round { puzzle, marks: saved } }
+  claim identical(result.puzzle, puzzle)
+  claim if fits_map(puzzle.district, saved) { result.marks == saved }
+
+  if saved.size == puzzle.district.lots.size {
+    return Round { puzzle, marks: on_paving(puzzle.district, saved) }
+  }
+
   Round { puzzle, marks: blank_marks(puzzle.district) }
 }
 
@@ -41,16 +68,31 @@ pub fn Round.is_painting(self) -> Bool { @stroke is not none }
 
 // A stroke that's only passing through the answer doesn't count.
 pub fn Round.is_solved(self) -> Bool {
+  claim result == @shows_answer()
+
   not @is_painting() and clues.is_solved(@puzzle.district, @marks)
 }
 
 pub fn Round.is_blank(self) -> Bool { @marks.all(mark => mark == :undecided) }
+
+// Whether this is paving, on a map that wouldn't be solved if any stroke ended now.
+pub spec fn Round.accepts(self, cell: Int) -> Bool {
+  @puzzle.district.lots.get(cell) is some(:paving)
+    and fewest_awnings(@puzzle.district, @marks) != @puzzle.answer
+}
 
 fn Round.can_mark(self, cell: Int) -> Bool {
   @puzzle.district.lots[cell] == :paving and not @is_solved()
 }
 
 pub fn Round.begin_stroke(edit self, cell: Int, brush: Brush) {
+  claim @marks
+    == if (old self).accepts(cell) {
+      (old @marks).with_item_at(cell, mark_after(brush, old @marks[cell]))
+    } else {
+      old @marks
+    }
+
   @end_stroke()
   if not @can_mark(cell) { return }
 
@@ -86,12 +128,17 @@ pub fn Round.cancel_stroke(edit self) {
 }
 
 pub fn Round.mark(edit self, cell: Int, mark: Mark) {
+  claim @marks
+    == if (old self).accepts(cell) { (old @marks).with_item_at(cell, mark) } else { old @marks }
+
   @end_stroke()
   if @can_mark(cell) { @history.change(edit @marks, marks => marks[cell] = mark) }
 }
 
 // This can be undone, so the page needn't ask first.
 pub fn Round.start_over(edit self) {
+  claim every mark in @marks { mark == :undecided }
+
   @end_stroke()
   @history.change(edit @marks, marks => marks.fill(:undecided))
 }
@@ -100,12 +147,15 @@ pub fn Round.can_undo(self) -> Bool { @history.can_undo() }
 
 pub fn Round.can_redo(self) -> Bool { @history.can_redo() }
 
+// A claim can't say what a History holds, so its marks come back by the same door as saved ones.
 pub fn Round.undo(edit self) {
   @end_stroke()
   @history.undo(edit @marks)
+  @marks = on_paving(@puzzle.district, @marks)
 }
 
 pub fn Round.redo(edit self) {
   @end_stroke()
   @history.redo(edit @marks)
+  @marks = on_paving(@puzzle.district, @marks)
 }

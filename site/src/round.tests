@@ -58,3 +58,8 @@ test "a round is solved once the drag ends, and then takes no more marks" {
   round.mark(3, :awning)
   expect round.marks == marks_from("..../A.../AAA./....")
 }
+
+test "saved marks that aren't on paving are dropped, and the rest are kept" {
+  round = Round(first_lesson().puzzle, marks_from("AAoo/A.../..../..A."))
+  expect round.marks == marks_from("...o/A.../..../....")
+}
