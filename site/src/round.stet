@@ -5,6 +5,8 @@ import ./district { District }
 import ./marks { Mark, blank_marks, fewest_awnings, fits_map, on_paving }
 import ./puzzle { Puzzle }
 
+part lemmas/round
+
 // The mark that a click puts on an undecided cell.
 pub type Brush = awning | open
 
@@ -41,6 +43,7 @@ pub type Round {
     }
   }
 
+  claim @history.max_steps > 0
   claim every method { identical(@puzzle, old @puzzle) }
 
   // A solved map takes no more marks.
