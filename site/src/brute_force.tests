@@ -1,10 +1,13 @@
 // The proofs share the definitions of a step and of its cost with the code. These tests share
 // nothing: they walk every route that doesn't cross itself, and try every layout.
 import random
+import test_tabs { css }
 import ./clues { Outlook }
-import ./district { District }
+import ./district { District, Sign }
 import ./levels { LessonNumber, Level, lessons }
 import ./marks { Mark }
+import ./names { street_name }
+import ./playing { open_level }
 
 const no_route = 1000
 
@@ -22,14 +25,14 @@ fn driest(district: District, covered: [Int], from: Int, visited: [Int] = []) ->
   least
 }
 
-fn fits(district: District, covered: [Int]) -> Bool {
-  signs_fit = district.signs.all(
-    sign => sign.awnings == covered.count(cell => {
-      sign.street == :row(cell / district.side) or sign.street == :column(cell % district.side)
-    })
-  )
+fn counted_by(district: District, sign: Sign, covered: [Int]) -> Int {
+  covered.count(cell => {
+    sign.street == :row(cell / district.side) or sign.street == :column(cell % district.side)
+  })
+}
 
-  signs_fit
+fn fits(district: District, covered: [Int]) -> Bool {
+  district.signs.all(sign => sign.awnings == counted_by(district, sign, covered))
     and district.people()
       .all(cell => district.lots[cell] == :person(driest(district, covered, cell)))
 }
@@ -63,4 +66,54 @@ test "of all the layouts of a lesson, only its answer fits" {
       .map(at => cells[at])
     expect fits(puzzle.district, covered) == (covered == answer)
   }
+}
+
+fn verdict(wanted: Int, low: Int, high: Int) -> Text {
+  if not (low <= wanted <= high) { "broken" } else if low == high { "met" } else { "possible" }
+}
+
+// The proofs end at a Reading. This follows it to the screen, which could be handed other marks, or
+// judge a number by its neighbors' as the solver does.
+test "each verdict, range and count on the page agrees with walking every route" with test_tabs {
+  set_time_limit(120s)
+  lesson = each(3, 4, 5)
+  var rng = random.new(each(0..6))
+  district = Level.lesson(lesson).puzzle().district
+  tab = open_level("lesson-{lesson}")
+
+  var fewest = List<Int>(), most = List<Int>()
+  for cell in paving(district) {
+    key = ["a", "o", "backspace"][rng.below(3)]
+    tab.press_in(css("#cell-{cell}"), key)
+    if key == "a" { fewest.push(cell) }
+    if key != "o" { most.push(cell) }
+  }
+
+  var verdicts = List<Text>()
+  for cell, lot in district.lots {
+    :person(number) = lot else continue
+    (low, high) = (driest(district, most, cell), driest(district, fewest, cell))
+    verdicts.push(verdict(number, low, high))
+    person = css(".crowd [data-cell='{cell}'] .person")
+    expect tab.texts(person) == ["{number}"]
+    expect tab.attribute(person, "data-verdict") == verdicts.last()
+
+    tab.press_in(css("#cell-{cell}"), "enter")
+    expect tab.texts(css(".best .figure")) == ["{low}"]
+    expect tab.texts(css(".worst .figure")) == ["{high}"]
+    expect tab.count(css("[data-kind=best] .drop")) == low
+    expect tab.count(css("[data-kind=worst] .drop")) == if most == fewest { 0 } else { high }
+  }
+
+  for sign in district.signs {
+    (low, high) = (counted_by(district, sign, fewest), counted_by(district, sign, most))
+    verdicts.push(verdict(sign.awnings, low, high))
+    board = css(".sign[aria-label^='{street_name(sign.street)}']")
+    expect tab.attribute(board, "data-verdict") == verdicts.last()
+  }
+
+  broken = verdicts.count(it => it == "broken")
+  var standing = "{(most.size - fewest.size).with_noun("cell", "cells")} undecided"
+  if broken > 0 { standing.add(", {broken.with_noun("clue", "clues")} broken") }
+  expect tab.texts(css(".standing")) == [standing]
 }

@@ -130,9 +130,12 @@ pub fn read_sign(district: District, marks: [Mark], sign: Sign) -> Reading {
 }
 
 pub fn Outlook.count_broken(self) -> Int {
-  readings = @district.people().map(cell => @read_person(cell))
-    + @district.signs.map(sign => read_sign(@district, @marks, sign))
-  readings.count(reading => reading.verdict() == :broken)
+  claim result
+    == @district.people().count(cell => breaks_number(@district, @marks, cell, @best.goal))
+      + @district.signs.count(sign => breaks_sign(@district, @marks, sign))
+
+  @district.people().count(cell => @read_person(cell).verdict() == :broken)
+    + @district.signs.count(sign => read_sign(@district, @marks, sign).verdict() == :broken)
 }
 
 // Whether the awnings that are marked solve the puzzle. There's no need to mark the open cells.
