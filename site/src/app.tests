@@ -48,6 +48,8 @@ test "the brush, undo, redo and starting over work by button and by key" {
   expect drawing(tab) == "p#po/.##./..../##S#"
   tab.click("Redo")
   expect drawing(tab) == "p#po/A##./..../##S#"
+  tab.press("ctrl+shift+z")
+  expect drawing(tab) == "p#p./.##./..../##S#"
 }
 
 test "the map can be played by keys alone, and the arrows stop at its edge" {
@@ -62,6 +64,10 @@ test "the map can be played by keys alone, and the arrows stop at its edge" {
 
   expect tab.is_focused("D3: open")
   expect drawing(tab) == "p#p./A##./A..o/##S#"
+
+  // The browser's own shortcuts don't mark anything.
+  for key in ["up", "ctrl+a"] { tab.press(key) }
+  expect tab.is_focused("D2: undecided")
 }
 
 test "a drag paints a street, even if it's let go off the map" {

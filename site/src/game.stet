@@ -37,6 +37,11 @@ live saved_marks = progress.marks_for(@level)
 live shown_marks =
   @current.marks.map(mark => if @is_solved and mark == :undecided { Mark.open } else { mark })
 
+// The claims about a nudge are for the marks that it was made for, so it mustn't outlast them.
+tested claim if @hint is some(:nudge(shown, _)) {
+  nudge_for(@current.puzzle, @current.marks) == shown
+}
+
 task load_level {
   restart on @level
 

@@ -1,6 +1,6 @@
 import random
 import ./generator { Weather }
-import ./helpers { first_puzzle }
+import ./helpers { first_puzzle, marks_from }
 import ./levels { LessonNumber, Level }
 import ./marks { blank_marks }
 import ./sketch { district_from }
@@ -60,4 +60,11 @@ test "a nudge can say that following someone would be too wet" {
   nudge = first_nudge("3 . 2 . / # # # . / # # # . / # # S .")
   expect nudge.explanation
     == "Going by way of another person costs 1 for their spot, plus their number. If B1 were open, Ada could do no better than 4, which is wetter than 3. So B1 has an awning."
+}
+
+test "a nudge tells a street with no awnings from one that has all of its own" {
+  expect first_nudge(". . =0 / # S").explanation == "First Street has no awnings, so A1 is open."
+  puzzle = try Puzzle.of(district_from(". . =1 / # S / =1 -"))
+  expect nudge_for(puzzle, marks_from("A./.."))?.explanation
+    == "First Street already has its 1 awning, so B1 is open."
 }

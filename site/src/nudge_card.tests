@@ -1,5 +1,5 @@
 import test_tabs { BrowserTab, css }
-import ./playing { click_cells, drawing, open_level }
+import ./playing { cell, click_cells, drawing, open_level }
 
 with test_tabs
 
@@ -87,4 +87,18 @@ test "the N key alone solves the largest kind of district too" {
   tab = open_level("cloudburst-1")
   for _ in 0..tab.count(css(".cobbles")) * 3 { tab.press("n") }
   expect tab.texts(css(".standing")) == ["Solved"]
+}
+
+test "there's no nudge in the middle of a drag, or on a solved map" {
+  tab = open_level("lesson-1")
+  tab.point_at(cell("A2"), 20.0, 20.0)
+  tab.pointer_down()
+  tab.press("n")
+  expect tab.count(css(".nudge")) == 0
+  tab.pointer_up()
+  tab.press("n")
+  expect tab.count(css(".nudge")) == 1
+  click_cells(tab, "A3 B3 C3")
+  tab.press("n")
+  expect tab.count(css(".nudge")) == 0
 }

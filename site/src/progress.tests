@@ -1,5 +1,5 @@
 import test_tabs { css, open_tab, role }
-import ./playing { click_cells, drawing, open_level, wait_for_map }
+import ./playing { cell, click_cells, drawing, open_level, wait_for_map }
 
 with test_tabs
 
@@ -41,6 +41,7 @@ test "a district's signs are drawn on their own streets, and judge the marks the
     == ["A", "B", "3", "1", "1", "3", "2", "3", "4", "5"]
   expect tab.texts(css(".crowd text")) == ["3", "1", "2", "1", "1", "1"]
   expect tab.attribute(css(".sign[aria-label^=First]"), "transform") == "translate(-31 50)"
+  expect tab.is_visible(role(:img, "First Street has 3 awnings. You've marked 0."))
   click_cells(tab, "E2 E5")
   expect tab.attribute(css(".sign[data-verdict=broken]"), "aria-label")
     == "Eel Lane has 1 awning. You've marked 2."
@@ -91,4 +92,31 @@ test "the game goes on when the browser can't save" {
   tab.set_storage_full(true)
   click_cells(tab, "A3 B3 C3")
   expect tab.texts(css(".standing")) == ["Solved"]
+}
+
+test "every kind of move is saved, and a drag only once it's let go" {
+  (tab, watcher) = (open_level("lesson-1"), open_level("lesson-1"))
+  tab.press_in(cell("D1"), "o")
+  click_cells(tab, "A2")
+  for (button, picture) in [
+    ("Undo", "p#po/.##./..../##S#"),
+    ("Redo", "p#po/A##./..../##S#"),
+    ("Start over", "p#p./.##./..../##S#"),
+  ] {
+    tab.click(button)
+    expect drawing(watcher) == picture
+  }
+
+  tab.point_at(cell("A3"), 20.0, 20.0)
+  tab.pointer_down()
+  expect drawing(tab) == "p#p./.##./A.../##S#" and drawing(watcher) == "p#p./.##./..../##S#"
+  tab.pointer_up()
+  expect drawing(watcher) == "p#p./.##./A.../##S#"
+}
+
+test "a level that's only been started isn't ticked" {
+  tab = open_level("lesson-1")
+  click_cells(tab, "A2 A3 B3")
+  tab.click("Puzzles")
+  expect tab.count(css("a.solved")) == 0
 }
