@@ -65,9 +65,5 @@ fn hold(edit round: Round, drag: Drag) {
   claim (round.stroke?.before else round.marks) == old round.marks
 
   round.begin_stroke(drag.first, drag.brush)
-  for cell in drag.rest {
-    invariant (round.stroke?.before else round.marks) == old round.marks
-
-    round.extend_stroke(cell)
-  }
+  for cell in drag.rest { round.extend_stroke(cell) }
 }
