@@ -2,10 +2,10 @@
 
 A logic puzzle. A shower has caught everyone in a market district, and each person's number is the fewest open cells that they must enter to reach the station. From those numbers, and signs that count the awnings in some streets, work out where the awnings are. Then watch everyone dash for the train.
 
-    stet run --watch    # serves the page
-    stet test           # runs the tests
-    stet prove          # proves the claims
-    stet release        # writes the site to site/dist
+    stet run --watch     # serves the page
+    stet test --scripts  # runs the tests, which need Chromium and Python 3.10 or later
+    stet prove           # proves the claims
+    stet release         # writes the site to site/dist
 
 It's written in Stet, whose pages are experimental. It has only been tried in Chromium.
 
@@ -38,21 +38,40 @@ These hold for every district and every set of marks, in any call that returns. 
 |-|-|
 | The soaking that's worked out is the least over all routes, and the driest route that's found is a real route with just that soaking. | forecast.stet, routes.stet |
 | A person's range is their least soaking with the undecided cells covered, and with them open. However those cells are decided, their soaking is within it. | clues.stet |
-| A number is judged broken exactly when it's outside that range. No number or sign is judged broken while the marks can still lead to a solution. | clues.stet |
-| A map is judged solved exactly when the marked awnings satisfy every number and sign. | clues.stet |
-| Any puzzle that the page can hold has exactly one solution. Each district is solved by deduction as it's loaded, and is refused if that fails. | puzzle.stet, solver.stet |
-| The mark that a nudge offers is the solution's, whatever has been marked so far. | nudge.stet |
+| A number is judged broken exactly when it's outside that range, and a sign exactly when it has too many awnings or too little room. Neither is judged broken while the marks can still lead to a solution, and the count of broken clues is exact. | clues.stet |
+| More marks never mend a broken clue, or spoil one that's judged met. | clues.stet |
+| A map is judged solved exactly when the marked awnings satisfy every number and sign, and no drag is under way. | clues.stet, round.stet |
+| Any puzzle that the page can hold has exactly one solution. It never needs a guess, whichever right marks have been made so far. | puzzle.stet, solver.stet |
+| There's a nudge until all of the paving is rightly marked. Its mark is on paving, is the solution's, and isn't there already. Any clue that it points to is one that the other mark would break. | nudge.stet |
+| The mistakes are exactly the wrong marks. If there are any, a nudge is about one of them, and says just how many there are. | puzzle.stet, nudge.stet |
+| The dash has every person once. Each takes a driest route under the solution's awnings, has the right count of drops at each step, and ends on their own number. | dash.stet |
+| Only paving is ever marked, whatever was saved. A click or a key marks just its own cell, and the cells that one drag changes all had the same mark and get the same mark. | round.stet |
+| A solved map takes no more marks. Only Undo, Redo and Start over change it, and Start over clears every mark. | round.stet |
+| A canceled drag changes nothing, even in what can be undone. Undo takes back the whole of the move just made, and Redo reverses any Undo. | lemmas/round.stet |
 
-The proofs take some short functions as definitions: what a cell costs, how a street is counted, and the two extreme layouts. brute_force.tests checks those by walking every route and trying every layout of the lessons.
+### Where the proofs stop
+
+- **At some short definitions:** what a cell costs, how a street is counted, and the two extreme layouts. brute_force.tests checks those by walking every route and trying every layout of the lessons.
+- **At values.** Nothing is proved of game.stet, which passes those values between the rules, the browser's storage and the views, or of what the views draw.
+
+## What's checked as it runs
+
+Each district is solved by deduction as it's loaded, and is refused if that fails. So the generator isn't proved, and doesn't have to be trusted.
 
 ## What's only tested
 
-- That the generator's districts are never refused, and that a link goes on giving the same district.
-- That there's always a nudge to give, and what it says.
-- All that's drawn: the colors, the routes, the counts, the dash and the train.
-- Painting by mouse, touch and keys, undo, saving, and two tabs at once.
+| What | Where, in site |
+|-|-|
+| A broken clue is drawn red, a met one green, and no other clue has any red. This reads the built page's pixels. | test/colors.py |
+| The verdicts, ranges and counts on the screen are those of the player's marks. | src/brute_force.tests |
+| A link goes on giving the same district, for the lessons and for the first ten and the last in each weather. | src/links.tests |
+| The generator's districts aren't refused, and have no two signs on a street or two people of one name. | src/generator.tests |
+| A nudge's other words, and the shortcut that it draws. An open nudge is always the one for the current marks. | src/nudge.tests, src/nudge_card.tests, and the `tested claim` in src/game.stet |
+| The order of the marks that clicks go through, just which cells a drag paints, and undoing several moves in a row. | src/round_model.tests |
+| The dash's timing and drawing, and the train. | src/dash.tests |
+| Painting by mouse, touch and keys, saving, and two tabs at once. | src/app.tests, src/progress.tests |
 
-Links and saved marks name a district by its weather and number, so a change to generator.stet changes what they refer to.
+Links and saved marks name a district by its weather and number. So a change to generator.stet, or to what solver.stet can deduce, can change what they refer to, and links.tests is there to stop that.
 
 ## Stet's parts
 
