@@ -39,7 +39,7 @@ These hold for every district and every set of marks, in any call that returns. 
 | The soaking that's worked out is the least over all routes, and the driest route that's found is a real route with just that soaking. | forecast.stet, routes.stet |
 | A person's range is their least soaking with the undecided cells covered, and with them open. However those cells are decided, their soaking is within it. | clues.stet |
 | A number is judged broken exactly when it's outside that range, and a sign exactly when it has too many awnings or too little room. Neither is judged broken while the marks can still lead to a solution, and the count of broken clues is exact. | clues.stet |
-| More marks never mend a broken clue, or spoil one that's judged met. | clues.stet |
+| More marks never mend a broken clue. One that's judged met is right however the rest is decided. | clues.stet |
 | A map is judged solved exactly when the marked awnings satisfy every number and sign, and no drag is under way. | clues.stet, round.stet |
 | Any puzzle that the page can hold has exactly one solution. It never needs a guess, whichever right marks have been made so far. | puzzle.stet, solver.stet |
 | There's a nudge until all of the paving is rightly marked. Its mark is on paving, is the solution's, and isn't there already. Any clue that it points to is one that the other mark would break. | nudge.stet |
