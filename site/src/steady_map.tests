@@ -1,0 +1,19 @@
+// In a small window the page scrolls, so what's in the panel could move the map under a finger.
+import test_tabs { css }
+import ./playing { cell, click_cells, drawing, open_level }
+
+with test_tabs
+
+test "a tap that shortens the hint marks only its own cell, even if the finger trembles" {
+  tab = open_level("lesson-3")
+  tab.resize(375, 667)
+  click_cells(tab, "A1 A2 A3 B3 B3")
+  tab.scroll_by(css(".standing"), 0.0, 2000.0)
+
+  // The finger keeps to one place in the window, wherever the cell goes.
+  before = tab.bounding_box(cell("C3"))
+  tab.finger_down(cell("C3"), 30.0, 15.0)
+  tab.finger_move(cell("C3"), 31.0, 15.0 + before.y - tab.bounding_box(cell("C3")).y)
+  tab.finger_up()
+  expect drawing(tab) == "+#../A#.p/AoA#/##S."
+}
