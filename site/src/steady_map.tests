@@ -1,4 +1,5 @@
 // In a small window the page scrolls, so what's in the panel could move the map under a finger.
+import random
 import test_tabs { css }
 import ./playing { cell, click_cells, drawing, open_level }
 
@@ -16,4 +17,26 @@ test "a tap that shortens the hint marks only its own cell, even if the finger t
   tab.finger_move(cell("C3"), 31.0, 15.0 + before.y - tab.bounding_box(cell("C3")).y)
   tab.finger_up()
   expect drawing(tab) == "+#../A#.p/AoA#/##S."
+}
+
+test "no press or key moves the map, however far down the page is scrolled" {
+  set_time_limit(120s)
+  (width, height) = each((320, 640), (375, 667), (667, 375), (1000, 420))
+  var rng = random.new(width)
+  tab = open_level("lesson-3")
+  tab.resize(width, height)
+  for _ in 0..20 {
+    tab.scroll_by(css(".standing"), 0.0, 2000.0)
+    tab.hover(css("#cell-{rng.below(16)}"))
+    before = tab.bounding_box(css(".cells"))
+    if rng.below(3) == 0 {
+      tab.press(["n", "escape", "ctrl+z"][rng.below(3)])
+    } else {
+      tab.pointer_down()
+      expect tab.bounding_box(css(".cells")) == before
+      tab.pointer_up()
+    }
+
+    expect tab.bounding_box(css(".cells")) == before
+  }
 }
