@@ -1,4 +1,4 @@
-.panel { display: grid; gap: 1rem; padding-top: 2.5rem }
+.panel { display: grid; align-content: start; gap: 1rem; padding-top: 2.5rem }
 
 h2 { margin: 0; font-size: 1.45rem; color: var(--cream) }
 p { margin: 0 }

@@ -1,4 +1,5 @@
 // What's beside the board: the level's name, the tools and the advice.
+import page
 import ./game
 import ./levels { lessons }
 import ./marks { count_undecided }
@@ -8,7 +9,17 @@ import ./solved_card { SolvedCard }
 import ./toolbar { Toolbar }
 
 pub view Panel() {
-  <section class="panel">
+  // A small window is scrolled down to read the panel. There the panel never shrinks, since that
+  // would slide the map under the player's finger.
+  var tallest = 0.0
+
+  task keep_height {
+    run while Window.matches_media("(max-width: 52rem), (max-height: 48rem)")
+
+    await page.watch_rect(".panel", box => @tallest = max(@tallest, box?.height else 0.0))
+  }
+
+  <section class="panel" style.min-height="{@tallest}px">
     <hgroup>
       <h2>{game.level.title()}</h2>
       <p class="standing" role="status">{standing()}</p>
