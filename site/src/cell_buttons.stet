@@ -1,4 +1,5 @@
 // A clear button over each cell of the drawing, for the pointer, the keys and screen readers.
+import browser
 import ./game
 import ./marks { Mark }
 import ./names { cell_name, person_name }
@@ -23,6 +24,8 @@ pub view CellButtons(...div) {
   }
 
   fn drag(pointer: PointerEvent) {
+    // The page isn't told of a release that happens while another window has the pointer.
+    if not is_held_down(pointer) { lift(pointer) }
     if @painter == pointer.id and cell_under(pointer, @side) is some(cell) { game.drag_to(cell) }
   }
 
@@ -66,6 +69,10 @@ pub view CellButtons(...div) {
       ></button>
     }
   </div>
+}
+
+fn is_held_down(pointer: PointerEvent) -> Bool {
+  browser.event_of(pointer.handle)?.as<browser.PointerEvent>()?.buttons != 0
 }
 
 fn cell_under(pointer: PointerEvent, side: Int) -> Int? {

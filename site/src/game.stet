@@ -47,6 +47,9 @@ task load_level {
 
   wanted = @level
   dash_clock.skip_to_end()
+
+  // The map has gone, so nothing will hear a drag's pointer let go.
+  @current.cancel_stroke()
   if @loaded_level == wanted { return }
 
   from_worker = if wanted is :lesson(_) { none } else { await worker.run(() => wanted.puzzle()) }
