@@ -9,6 +9,7 @@ import sys
 
 sys.dont_write_bytecode = True
 from support.chromium import open_site
+from support.playing import click_cells
 
 # Lets the page draw its last change, and skips to the end of each fade.
 SETTLE = """async () => {
@@ -50,11 +51,6 @@ def colors(tab, selector):
 def expect_colors(tab, selector, expected):
     found = " ".join(colors(tab, selector))
     assert found == expected, f"{selector} should be {expected}, but is {found}"
-
-
-def click_cells(tab, names):
-    for name in names.split():
-        tab.click(f"button[aria-label^='{name}:']")
 
 
 with open_site(os.environ["SITE"]) as tab:

@@ -9,26 +9,16 @@ import sys
 
 sys.dont_write_bytecode = True
 from support.chromium import open_site
+from support.playing import expect_awnings
 
 MIDDLE = """name => {
   const box = document.querySelector(`button[aria-label^="${name}:"]`).getBoundingClientRect()
   return { x: box.x + box.width / 2, y: box.y + box.height / 2 }
 }"""
 
-AWNINGS = """async () => {
-  for (let frame = 0; frame < 2; frame++) await new Promise(requestAnimationFrame)
-  const cells = document.querySelectorAll("button[aria-label$=': awning']")
-  return [...cells].map(cell => cell.ariaLabel.slice(0, 2)).join(" ")
-}"""
-
 
 def mouse(tab, event, cell, button):
     tab.call("Input.dispatchMouseEvent", type=event, button=button, **tab.run(MIDDLE, cell))
-
-
-def expect_awnings(tab, expected):
-    found = tab.run(AWNINGS)
-    assert found == expected, f"the awnings should be on {expected}, but are on {found}"
 
 
 with open_site(os.environ["SITE"]) as tab:

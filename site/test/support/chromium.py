@@ -5,6 +5,7 @@ import http.server
 import json
 import os
 import shutil
+import signal
 import subprocess
 import tempfile
 import threading
@@ -75,17 +76,38 @@ def start_chromium(profile):
 
     # Chromium reads commands from descriptor 3, and replies on 4.
     command = ["sh", "-c", 'exec "$@" 3<&0 4>&1 >/dev/null 2>&1', "sh", program, *flags]
-    return subprocess.Popen(command, stdin=subprocess.PIPE, stdout=subprocess.PIPE)
+    pipes = {"stdin": subprocess.PIPE, "stdout": subprocess.PIPE}
+    return subprocess.Popen(command, start_new_session=True, **pipes)
+
+
+class Device:
+    """A browser profile, which keeps what the site saves from one launch to the next."""
+
+    def __init__(self, profile, origin):
+        self.profile, self.origin = profile, origin
+
+    @contextlib.contextmanager
+    def launch(self, crashes=False):
+        with start_chromium(self.profile) as browser:
+            try:
+                yield Tab(browser, self.origin)
+            finally:
+                if crashes:
+                    os.killpg(browser.pid, signal.SIGKILL)
+                else:
+                    browser.terminate()
 
 
 @contextlib.contextmanager
-def open_site(folder):
+def new_device(folder):
     handler = functools.partial(QuietHandler, directory=folder)
     server = http.server.ThreadingHTTPServer(("127.0.0.1", 0), handler)
     threading.Thread(target=server.serve_forever, daemon=True).start()
     with tempfile.TemporaryDirectory(ignore_cleanup_errors=True) as profile:
-        with start_chromium(profile) as browser:
-            try:
-                yield Tab(browser, f"http://127.0.0.1:{server.server_port}")
-            finally:
-                browser.terminate()
+        yield Device(profile, f"http://127.0.0.1:{server.server_port}")
+
+
+@contextlib.contextmanager
+def open_site(folder):
+    with new_device(folder) as device, device.launch() as tab:
+        yield tab
