@@ -22,3 +22,38 @@ with new_device(os.environ["SITE"]) as device:
     with device.launch() as tab:
         tab.visit("/?play=lesson-1")
         expect_awnings(tab, "A2 A3")
+
+
+def show(tab, lesson):
+    tab.click("[aria-label=Puzzles]")
+    tab.click(f"dialog a[href='?play=lesson-{lesson}']")
+
+
+# Every kind of progress survives, even over an older save that did reach the disk. Each row is a
+# visit: how it ends, its lesson, its moves, and then the awnings of both lessons.
+VISITS = [
+    ("quit", 1, "A2", ["A2", ""]),
+    ("crash", 1, "A3 D1 Undo", ["A2 A3", ""]),
+    ("crash", 2, "B1", ["A2 A3", "B1"]),
+    ("crash", 1, "B3 C3", ["A2 A3 B3 C3", "B1"]),
+    ("crash", 1, "Start", ["", "B1"]),
+]
+
+with new_device(os.environ["SITE"]) as device:
+    for ending, lesson, moves, awnings in VISITS:
+        with device.launch(crashes=ending == "crash") as tab:
+            tab.visit(f"/?play=lesson-{lesson}")
+            for move in moves.split():
+                tab.click(f"button[aria-label^='{move}']:enabled")
+            time.sleep(SECONDS_BEFORE_CRASH)
+
+        with device.launch() as tab:
+            tab.visit("/?play=lesson-1")
+            expect_awnings(tab, awnings[0])
+            show(tab, lesson=2)
+            expect_awnings(tab, awnings[1])
+
+    with device.launch() as tab:
+        tab.visit("/")
+        tab.click("[aria-label=Puzzles]")
+        tab.wait_for("a[aria-label='Lesson 1: Not a drop, solved']")

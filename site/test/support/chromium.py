@@ -95,7 +95,7 @@ class Device:
                 if crashes:
                     os.killpg(browser.pid, signal.SIGKILL)
                 else:
-                    browser.terminate()
+                    browser.stdin.close()  # Chromium then saves everything, and quits.
 
 
 @contextlib.contextmanager
