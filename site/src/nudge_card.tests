@@ -75,7 +75,7 @@ test "a nudge counts every wrong mark, of either kind, and none that's right" {
 test "a saved mark on a building isn't called wrong, since nobody could take it back" {
   tab = open_level("lesson-1")
   marks = `"undecided", "awning"` + `, "undecided"`.repeat(14)
-  tab.store(:local, "driest-way-home", `{"marks": {"lesson-1": [` + marks + `]}}`)
+  tab.store(:unsent, "driest-way-home", `{"marks": {"lesson-1": [` + marks + `]}}`)
   tab.reload()
   expect ask_twice(tab)[0] == "Look at Ada's ways to the station."
   tab.click("Mark it for me")

@@ -12,7 +12,10 @@ data Progress {
 
 Progress is Json
 
-live saved = storage.slot("driest-way-home", Progress {})
+// Only `:unsent` outlasts a browser that's killed. Earlier builds saved in `:local`, and a player
+// carries on from that.
+live saved_locally = storage.slot("driest-way-home", Progress {})
+live saved = storage.slot("driest-way-home", @saved_locally.value, area: :unsent)
 
 pub fn last_played() -> Level { Level.from_slug(@saved.value.last_played) else :lesson(1) }
 
