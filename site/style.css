@@ -37,3 +37,6 @@ body {
 
 h1, h2, h3 { font-family: var(--font-heading) }
 svg text { font-weight: 700; text-anchor: middle; dominant-baseline: central }
+
+/* A tooltip lies over cells and buttons, and mustn't take their clicks. */
+.click-through { pointer-events: none }

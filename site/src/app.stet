@@ -39,7 +39,7 @@ view Page() {
         </p>
       }
     </main>
-    <tooltips.Tooltips/>
+    <tooltips.Tooltips popup_class="click-through"/>
   </div>
 }
 
