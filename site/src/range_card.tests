@@ -1,4 +1,4 @@
-import test_tabs { css }
+import test_tabs { BrowserTab, css }
 import ./playing { click_cells, open_level, wait_for_map }
 
 with test_tabs
@@ -49,4 +49,20 @@ test "the hint closes by its button, Escape, a second click or a change of level
 
     expect tab.count(css(".hint, .trail")) == 0
   }
+}
+
+fn expect_numbers_apart(tab: BrowserTab) {
+  boxes = tab.bounding_boxes(css(".gauge span"))
+  for at in 1..boxes.size {
+    expect boxes[at].x - (boxes[at - 1].x + boxes[at - 1].width) >= 3.0
+  }
+}
+
+test "the numbers on a long gauge don't run together" {
+  set_time_limit(120s)
+  tab = open_level("cloudburst-25")
+  tab.resize(360, 640)
+  click_cells(tab, "D1")
+  expect tab.texts(css(".figure")) == ["1", "17"]
+  expect_numbers_apart(tab)
 }
