@@ -66,3 +66,24 @@ test "the numbers on a long gauge don't run together" {
   expect tab.texts(css(".figure")) == ["1", "17"]
   expect_numbers_apart(tab)
 }
+
+test "every gauge of a large map can be read on the smallest phone" {
+  set_time_limit(120s)
+  tab = open_level("cloudburst-25")
+
+  // With every cell open, the best case is as high as the worst.
+  if each(false, true) {
+    for cell in 0..64 { tab.press_in(css("#cell-{cell}"), "o") }
+  }
+
+  tab.resize(320, 640)
+  for cell in 0..64 {
+    number = tab.texts(css(".crowd [data-cell='{cell}']"))
+    if number.is_empty() { continue }
+    tab.press_in(css("#cell-{cell}"), "enter")
+    expect_numbers_apart(tab)
+    expect not tab.overflows_horizontally(css(".gauge")) and tab.texts(css(".wanted")) == number
+    lit = tab.texts(css(".within span"))
+    expect tab.texts(css(".figure")) == [lit[0], lit[lit.size - 1]]
+  }
+}
