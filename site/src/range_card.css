@@ -7,7 +7,7 @@ dd { grid-column: 1 / -1; margin: 0; color: var(--muted-foreground); font-size: 
 .figure { grid-column: 2; color: inherit; font-size: 1.6rem; font-weight: 700 }
 
 .gauge { display: flex; margin: .25rem 0; padding: 0; border-radius: 4px; background: var(--ink); list-style: none }
-li { display: grid; flex: 1; place-content: center; height: 1.5rem; margin: 0; color: #8d9ab8; font-size: .8rem }
+li { display: grid; flex: 1; place-content: center; height: 1.5rem; margin: 0; padding: 0 2px; color: #8d9ab8; font-size: .8rem }
 .within { background: var(--puddle); color: white }
 
 .wanted span {

@@ -25,15 +25,22 @@ pub view RangeCard(cell: Int) {
   </HintCard>
 }
 
+// A phone has room to write every number up to this one.
+const last_that_fits = 14
+
 // A row of numbers, with the range lit and the person's own number ringed.
 view Gauge(reading: Reading) {
+  last = max(reading.high, reading.wanted) + 1
+
   <ol class="gauge" data-verdict={reading.verdict().name} aria-hidden="true">
-    for number in 0..=max(reading.high, reading.wanted) + 1 {
+    for number in 0..=last {
       <li
         class.within={reading.low <= number <= reading.high}
         class.wanted={number == reading.wanted}
       >
-        <span>{number}</span>
+        if last <= last_that_fits or [reading.low, reading.high, reading.wanted].has(number) {
+          <span>{number}</span>
+        }
       </li>
     }
   </ol>
