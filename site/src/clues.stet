@@ -39,6 +39,24 @@ pub spec fn breaks_sign(district: District, marks: [Mark], sign: Sign) -> Bool {
 // What a clue asks for, and the range that the marks still leave for it.
 pub data Reading { wanted: Int, low: Int, high: Int }
 
+// Whether this is a person's number and their exact range, by the routes to this goal.
+pub spec fn Reading.is_of_person(
+  self,
+  district: District,
+  marks: [Mark],
+  cell: Int,
+  goal: Goal,
+) -> Bool {
+  require marks.size == district.lots.size
+
+  district.lots.get(cell) is some(:person(number))
+    and @wanted == number
+    and can_reach(district, most_awnings(district, marks), goal, cell, @low)
+    and not can_reach(district, most_awnings(district, marks), goal, cell, @low - 1)
+    and can_reach(district, fewest_awnings(district, marks), goal, cell, @high)
+    and not can_reach(district, fewest_awnings(district, marks), goal, cell, @high - 1)
+}
+
 // The page draws a broken clue in red. One that's met holds however the rest is decided.
 pub type Verdict = broken | possible | met
 
@@ -73,6 +91,7 @@ pub fn Outlook.new(district: District, marks: [Mark], goal: Goal = :station) -> 
 pub fn Outlook.read_person(self, cell: Int) -> Reading {
   require @district.has(cell)
   claim @district.lots[cell] is :person(shown) and result.wanted == shown
+  claim result.is_of_person(@district, @marks, cell, @best.goal)
   claim if @best.goal == :station {
     is_least_soaking(@district, most_awnings(@district, @marks), cell, result.low)
       and is_least_soaking(@district, fewest_awnings(@district, @marks), cell, result.high)
@@ -107,6 +126,9 @@ pub fn Outlook.read_person(self, cell: Int) -> Reading {
 
 pub fn read_sign(district: District, marks: [Mark], sign: Sign) -> Reading {
   require marks.size == district.lots.size
+  claim result.wanted == sign.awnings
+    and result.low == district.awnings_on(sign.street, fewest_awnings(district, marks))
+    and result.high == district.awnings_on(sign.street, most_awnings(district, marks))
   claim if district.signs.has(sign) and result.verdict() == :broken { is_dead_end(district, marks) }
   claim (result.verdict() == :broken) == breaks_sign(district, marks, sign)
   claim every later: [Mark] {

@@ -54,6 +54,9 @@ pub fn nudge_for(puzzle: Puzzle, marks: [Mark]) -> Nudge? {
       and nudge.pointer == "You have {wrong.with_noun("wrong mark", "wrong marks")}."
   }
 
+  // A player who has made no mistake is always pointed to a clue.
+  claim if result is some(nudge) { (nudge.reason is none) == (wrong > 0) }
+
   mistakes = puzzle.mistakes(marks)
   if mistakes.first() is some(cell) { return correction(puzzle, cell, mistakes.size) }
   explain(puzzle.district, marks, try next_deduction(puzzle.district, marks))

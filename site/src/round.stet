@@ -60,6 +60,13 @@ pub fn Round.new(puzzle: Puzzle, saved: [Mark] = []) -> Round {
   claim identical(result.puzzle, puzzle)
   claim if fits_map(puzzle.district, saved) { result.marks == saved }
 
+  // One stray mark doesn't cost the player the others.
+  claim if saved.size == puzzle.district.lots.size {
+    every cell, lot in puzzle.district.lots {
+      if lot == :paving { result.marks[cell] == saved[cell] }
+    }
+  }
+
   if saved.size == puzzle.district.lots.size {
     return Round { puzzle, marks: on_paving(puzzle.district, saved) }
   }

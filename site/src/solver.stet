@@ -16,13 +16,14 @@ pub type Reason = sign(sign: Sign) | person(cell: Int, reading: Reading, goal: G
 
 pub data Deduction { cell: Int, mark: Mark, reason: Reason }
 
-// Whether the clue that it names is on the map, and these marks break it.
+// Whether the clue that it names is on the map, and these marks break it in the way that it says.
 pub spec fn Reason.is_true(self, district: District, marks: [Mark]) -> Bool {
   require marks.size == district.lots.size
 
   match self {
     :sign(sign) => district.signs.has(sign) and breaks_sign(district, marks, sign)
-    :person(cell, _, goal) => breaks_number(district, marks, cell, goal)
+    :person(cell, reading, goal) => breaks_number(district, marks, cell, goal)
+      and reading.is_of_person(district, marks, cell, goal)
   }
 }
 
