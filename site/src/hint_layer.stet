@@ -29,7 +29,7 @@ view RangeTrails(cell: Int) {
 }
 
 view DriestTrail(forecast: Forecast, from: Int, kind: TrailKind) {
-  route = forecast.driest_route(from) else return
+  route = forecast.driest_route(from) else panic("someone is walled in")
 
   <Trail
     district={forecast.district}
