@@ -9,12 +9,21 @@ A logic puzzle. A shower has caught everyone in a market district, and each pers
 
 It's written in Stet, whose pages are experimental. It has only been tried in Chromium.
 
+## Questions for the owner
+
+The brief doesn't settle these.
+
+- **Should Start over ask first?** It doesn't, since Undo takes it back. But Undo forgets everything at a reload, a change of level or a move in another tab, and the marks are then gone for good.
+- **Should holding N down keep nudging?** It does, so it gives away a small puzzle in a second or two, and ticks it as solved. It could ignore a key's repeats.
+- **Should a sign have a badge, as a person does?** Only its color says whether it's met or broken, and a screen reader hears just its counts.
+- **Should a damaged save be salvaged?** If any of it can't be read, every level starts afresh with no notice. The text is set aside in the browser, and the page could keep the parts that it can read.
+
 ## Playing
 
 - **Click a cell** for an awning, again for open, and again to clear it. Drag to mark several. Only the awnings have to be marked.
 - **Click a person** to see the best and worst soaking that your marks leave them, with a route for each.
 - **Ask for a nudge** to be told where to look, and then why a cell must be as it is.
-- **Puzzles** has five lessons, and generated districts from 5 × 5 to 8 × 8. Each has a link, such as `?play=downpour-7`, and your marks are kept in the browser.
+- **Puzzles** has five lessons, and generated districts from 5 × 5 to 8 × 8. Each has a link, such as `?play=downpour-7`, and your marks are kept in the browser, even through a crash.
 - **How to play** lists the keys.
 
 ## The rules that it keeps
@@ -39,24 +48,25 @@ These hold for every district and every set of marks, in any call that returns. 
 | The soaking that's worked out is the least over all routes, and the driest route that's found is a real route with just that soaking. | forecast.stet, routes.stet |
 | A person's range is their least soaking with the undecided cells covered, and with them open. However those cells are decided, their soaking is within it. | clues.stet |
 | A number is judged broken exactly when it's outside that range, and a sign exactly when it has too many awnings or too little room. Neither is judged broken while the marks can still lead to a solution, and the count of broken clues is exact. | clues.stet |
+| A sign's range is from the awnings marked in its street to those that it has room for. | clues.stet |
 | More marks never mend a broken clue. One that's judged met is right however the rest is decided. | clues.stet |
 | A map is judged solved exactly when the marked awnings satisfy every number and sign, and no drag is under way. | clues.stet, round.stet |
 | Any puzzle that the page can hold has exactly one solution. It never needs a guess, whichever right marks have been made so far. | puzzle.stet, solver.stet |
-| There's a nudge until all of the paving is rightly marked. Its mark is on paving, is the solution's, and isn't there already. Any clue that it points to is one that the other mark would break. | nudge.stet |
+| There's a nudge until all of the paving is rightly marked. Its mark is on paving, is the solution's, and isn't there already. Unless a mark is wrong, it points to a clue that the other mark would break, and for a person it has the exact range that they'd be left with. | nudge.stet |
 | The mistakes are exactly the wrong marks. If there are any, a nudge is about one of them, and says just how many there are. | puzzle.stet, nudge.stet |
 | The dash has every person once. Each takes a driest route under the solution's awnings, has the right count of drops at each step, and ends on their own number. | dash.stet |
-| Only paving is ever marked, whatever was saved. A click or a key marks just its own cell, and the cells that one drag changes all had the same mark and get the same mark. | round.stet |
+| Only paving is ever marked, whatever was saved, and a save of the map's size keeps all of its marks on paving. A click or a key marks just its own cell, and the cells that one drag changes all had the same mark and get the same mark. | round.stet |
 | A solved map takes no more marks. Only Undo, Redo and Start over change it, and Start over clears every mark. | round.stet |
 | A canceled drag changes nothing, even in what can be undone. Undo takes back the whole of the move just made, and Redo reverses any Undo. | lemmas/round.stet |
 
 ### Where the proofs stop
 
-- **At some short definitions:** what a cell costs, how a street is counted, and the two extreme layouts. brute_force.tests checks those by walking every route and trying every layout of the lessons.
+- **At some short definitions:** which cells are neighbors, what a cell costs, how a street is counted, and the two extreme layouts. brute_force.tests checks those by walking every route and trying every layout of the lessons.
 - **At values.** Nothing is proved of game.stet, which passes those values between the rules, the browser's storage and the views, or of what the views draw.
 
 ## What's checked as it runs
 
-Each district is solved by deduction as it's loaded, and is refused if that fails. So the generator isn't proved, and doesn't have to be trusted.
+Each district is solved by deduction as it's loaded, and the page panics if that fails. So the generator, which isn't proved, could leave a link that never loads, but can't put an unfair puzzle on the screen.
 
 ## What's only tested
 
@@ -70,6 +80,10 @@ Each district is solved by deduction as it's loaded, and is refused if that fail
 | The order of the marks that clicks go through, just which cells a drag paints, and undoing several moves in a row. | src/round_model.tests |
 | The dash's timing and drawing, and the train. | src/dash.tests |
 | Painting by mouse, touch and keys, saving, and two tabs at once. | src/app.tests, src/progress.tests |
+| A drag is over once its pointer is up, whatever interrupted it. | src/interruptions.tests, test/lost_release.py |
+| No move slides the map under the pointer, and no tooltip takes a click. | src/steady_map.tests, src/tooltips.tests |
+| A hint's gauge can be read on a small phone. | src/range_card.tests |
+| Marks and solved levels outlast a browser that's killed. | test/crash.py |
 
 Links and saved marks name a district by its weather and number. So a change to generator.stet, or to what solver.stet can deduce, can change what they refer to, and links.tests is there to stop that.
 
