@@ -9,15 +9,6 @@ A logic puzzle. A shower has caught everyone in a market district, and each pers
 
 It's written in Stet, whose pages are experimental. It has only been tried in Chromium.
 
-## Questions for the owner
-
-The brief doesn't settle these.
-
-- **Should Start over ask first?** It doesn't, since Undo takes it back. But Undo forgets everything at a reload, a change of level or a move in another tab, and the marks are then gone for good.
-- **Should holding N down keep nudging?** It does, so it gives away a small puzzle in a second or two, and ticks it as solved. It could ignore a key's repeats.
-- **Should a sign have a badge, as a person does?** Only its color says whether it's met or broken, and a screen reader hears just its counts.
-- **Should a damaged save be salvaged?** If any of it can't be read, every level starts afresh with no notice. The text is set aside in the browser, and the page could keep the parts that it can read.
-
 ## Playing
 
 - **Click a cell** for an awning, again for open, and again to clear it. Drag to mark several. Only the awnings have to be marked.
@@ -31,6 +22,11 @@ The brief doesn't settle these.
 1. A number is the exact minimum over all routes, and covered cells cost nothing.
 2. A number turns red only when it's outside the range from every undecided cell covered to every one open. It turns green when both ends of that range equal it.
 3. Every puzzle has one solution, which can be found without guessing.
+4. One press of a key never gives more than one stage of a nudge, however long it's held. That goes for N, and for a key on the nudge button.
+5. A sign's color, badge and words always agree with each other and with the marks. A met sign is green, has a tick and adds "Met." to its tooltip and spoken label. A broken one is red, has an exclamation mark and adds "Broken: too many." or "Broken: too little room." Any other has no badge, and adds nothing.
+6. A link always gives the same puzzle, and a save that can be read keeps its marks and ticks.
+7. A save that can't be read isn't salvaged. Every puzzle starts afresh, and the visit that finds it says so, until the level is changed or the page is reloaded.
+8. Start over doesn't ask first, since Undo takes it back.
 
 The brief left these open, and they were decided here:
 
