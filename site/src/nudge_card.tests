@@ -102,3 +102,18 @@ test "there's no nudge in the middle of a drag, or on a solved map" {
   tab.press("n")
   expect tab.count(css(".nudge")) == 0
 }
+
+fn hold(tab: BrowserTab, key: Str, repeats: Int) {
+  tab.key_down(key)
+  for _ in 0..repeats { tab.key_repeat(key) }
+  tab.key_up(key)
+}
+
+test "holding N only says where to look" {
+  tab = open_level("drizzle-1")
+  hold(tab, "n", 60)
+  expect tab.texts(css(".standing")) == ["15 cells undecided"]
+  expect tab.is_visible("Tell me more") and tab.count(css(".target")) == 0
+  for _ in 0..2 { tab.press("n") }
+  expect tab.texts(css(".standing")) == ["14 cells undecided"]
+}
