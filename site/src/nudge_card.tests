@@ -1,3 +1,4 @@
+import random
 import test_tabs { BrowserTab, css }
 import ./playing { cell, click_cells, drawing, open_level }
 
@@ -116,4 +117,38 @@ test "holding N only says where to look" {
   expect tab.is_visible("Tell me more") and tab.count(css(".target")) == 0
   for _ in 0..2 { tab.press("n") }
   expect tab.texts(css(".standing")) == ["14 cells undecided"]
+}
+
+// How many stages have been given on a blank Lesson 1. Every third one marks one of its 7 cells.
+fn stages_given(tab: BrowserTab) -> Int {
+  3 * (7 - tab.count(css(".cobbles"))) + tab.count(css(".nudge, .target"))
+}
+
+test "each press of a key that nudges gives one stage, however long it's held" {
+  set_time_limit(120s)
+  button = css(".panel > button")
+  (focus, key) =
+    each((cell("A1"), "n"), ("Puzzles", "n"), (button, "n"), (button, "enter"), (button, "space"))
+
+  var rng = random.new(each(0..3))
+  tab = open_level("lesson-1")
+  tab.focus(focus)
+  for presses in 1..=7 {
+    hold(tab, key, rng.below(6))
+    expect stages_given(tab) == presses
+  }
+}
+
+test "other keys repeat while they're held" {
+  tab = open_level("lesson-1")
+  click_cells(tab, "A2 A3 B3 D1")
+  tab.key_down("ctrl")
+  hold(tab, "z", 2)
+  tab.key_up("ctrl")
+  expect drawing(tab) == "p#p./A##./..../##S#"
+  tab.focus(cell("A3"))
+  hold(tab, "right", 2)
+  expect tab.is_focused(cell("D3"))
+  hold(tab, "s", 1)
+  expect tab.attribute("Awning", "aria-pressed") == "true"
 }
