@@ -17,7 +17,9 @@ view Page() {
   var keys = shortcuts.Listener()
 
   fn press(pressed: KeyEvent) {
-    if game.is_ready and @keys.press(pressed, commands.all) is some(id) { commands.run(id) }
+    if game.is_ready and @keys.press(pressed, commands.all) is some(id) {
+      commands.run(id, pressed.repeat)
+    }
   }
 
   <div class="page dark" on.keydown={press(event)}>

@@ -12,11 +12,12 @@ pub const all: List<Command<Action>> = [
   Command { id: Action.close_hint, label: "Close the hint", keys: "escape" },
 ]
 
-pub fn run(chosen: Action) {
+pub fn run(chosen: Action, is_repeat: Bool) {
   match chosen {
     :undo => game.undo()
     :redo => game.redo()
-    :nudge => game.nudge_further()
+    // A held key would give the whole puzzle away. Stet already presses a button only once.
+    :nudge => if not is_repeat { game.nudge_further() }
     :close_hint => game.close_hint()
     :swap_brush => game.choose_brush(game.brush.other())
   }
