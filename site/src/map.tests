@@ -1,5 +1,5 @@
-import test_tabs { BrowserTab, css }
-import ./playing { open_level }
+import test_tabs { BoundingBox, BrowserTab, css }
+import ./playing { cell, open_level }
 
 with test_tabs
 
@@ -24,5 +24,34 @@ test "Cloudburst 2 shows A to H and 1 to 8, as well as its six signs" {
       == ["3", "4", "0", "4", "3", "5"]
     expect tab.count(css(".sign")) == 6
     expect_edges_clear(tab, width, height)
+  }
+}
+
+fn middle(box: BoundingBox) -> (F64, F64) { (box.x + box.width / 2.0, box.y + box.height / 2.0) }
+
+test "a map of any size names every street, away from the counts, and has room for a finger" {
+  set_time_limit(120s)
+  (slug, side) =
+    each(("lesson-3", 4), ("drizzle-1", 5), ("shower-1", 6), ("downpour-1", 7), ("cloudburst-1", 8))
+  tab = open_level(slug)
+  initials = tab.texts(css(".initial"))
+  expect initials.size == 2 * side
+
+  // 305 is what a desktop's scrollbar leaves of 320.
+  for (width, height) in [(1280, 800), (840, 700), (320, 640), (305, 640)] {
+    tab.resize(width, height)
+    expect_edges_clear(tab, width, height)
+    expect not tab.overflows_horizontally(css("html"))
+    (boxes, signs) = (tab.bounding_boxes(css(".initial")), tab.bounding_boxes(css(".sign")))
+    for at in 0..side {
+      (letter, number) = (boxes[at], boxes[side + at])
+      crossing = tab.bounding_box(cell(initials[at] + initials[side + at]))
+      expect crossing.width >= 32.0
+      expect (middle(letter).0 - middle(crossing).0).abs() < 2.0
+      expect (middle(number).1 - middle(crossing).1).abs() < 2.0
+
+      // No sign is in the line that the numbers are read down.
+      expect not signs.any(sign => sign.overlaps(BoundingBox { ..number, y: sign.y }))
+    }
   }
 }
