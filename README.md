@@ -26,7 +26,8 @@ It's written in Stet, whose pages are experimental. It has only been tried in Ch
 5. A sign's color, badge and words always agree with each other and with the marks. A met sign is green, has a tick and adds "Met." to its tooltip and spoken label. A broken one is red, has an exclamation mark and adds "Broken: too many." or "Broken: too little room." Any other has no badge, and adds nothing.
 6. A link always gives the same puzzle, and a save that can be read keeps its marks and ticks.
 7. A save that can't be read isn't salvaged. Every puzzle starts afresh, and the visit that finds it says so, until the level is changed or the page is reloaded.
-8. Start over doesn't ask first, since Undo takes it back.
+8. Start over doesn't ask first, since Undo takes it back. It's always on one line with Undo and Redo.
+9. Every column has its letter below the map and every row its number on the right, opposite the signs. An 8 × 8 map fits a window 320 pixels wide, with cells at least 32 across.
 
 The brief left these open, and they were decided here:
 

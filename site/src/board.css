@@ -5,4 +5,9 @@ svg { display: block; width: 100%; overflow: visible }
 .tiles { transition: opacity .8s }
 .dimmed { opacity: .68 }
 
-.over-cells { position: absolute; top: 0; right: 0 }
+.over-cells { position: absolute; top: 0; left: 0 }
+
+/* On a phone the map takes some of the page's padding, to keep its cells 32 pixels across. */
+@media (max-width: 30rem) {
+  .board { margin-inline: -.4rem }
+}

@@ -2,14 +2,14 @@ import ./cell_buttons { CellButtons }
 import ./dash_clock
 import ./dash_layer { Runners, Tracks }
 import ./game
-import ./geometry { cell_size, margin }
+import ./geometry { cell_size, far_margin, margin }
 import ./hint_layer { HintLayer }
-import ./map { Crowd, Signs, Stations, Tiles }
+import ./map { Crowd, Initials, Signs, Stations, Tiles }
 import ./train { Train, train_height }
 
 pub view Board() {
   live span = game.district.side * cell_size
-  live width = margin + @span
+  live width = margin + @span + far_margin
   live aboard = game.runners.filter(runner => runner.arrives() <= dash_clock.time)
 
   <div class="board">
@@ -19,9 +19,10 @@ pub view Board() {
       aria-label="Street signs"
     >
       <rect class="curb" x="-4" y="-4" width={@span + 8} height={@span + 8} rx="14"/>
+      <Initials side={game.district.side}/>
       <Signs outlook={game.outlook}/>
       <g class="tiles" class.dimmed={game.is_solved}><Tiles outlook={game.outlook}/></g>
-      <g transform="translate(0 {@span})">
+      <g transform="translate(0 {@span + far_margin})">
         <Train track_length={@span} seats={game.district.people().size} passengers={@aboard}/>
       </g>
       if game.hint is none {
@@ -38,7 +39,7 @@ pub view Board() {
     <CellButtons
       class="over-cells"
       style.width="{percent(@span, @width)}%"
-      style.margin-top="{percent(margin, @width)}%"
+      style.margin="{percent(margin, @width)}%"
     />
   </div>
 }

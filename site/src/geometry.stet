@@ -6,6 +6,9 @@ pub const cell_size = 100
 // The room above and to the left of the cells, for the signs.
 pub const margin = 62
 
+// The room below and to the right of them, for the streets' initials.
+pub const far_margin = 40
+
 pub fn middle_of(index: Int) -> Int { index * cell_size + cell_size / 2 }
 
 pub fn center(district: District, cell: Int) -> (Int, Int) {

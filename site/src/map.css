@@ -1,9 +1,9 @@
 .spot { fill: var(--puddle) }
 
-.initial { fill: #7f8dae; font-size: 17px; font-weight: 400 }
+.initial { fill: var(--muted-foreground); font-size: 19px; font-weight: 400 }
 
 @media (max-width: 30rem) {
-  .initial { font-size: 24px }
+  .initial { font-size: 28px }
 }
 
 .face { fill: #f1f6ff; transition: fill .2s }

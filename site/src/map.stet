@@ -1,7 +1,7 @@
-// The district as it stands: its cells, and the signs round its edge.
+// The district as it stands: its cells, and the signs and initials round its edge.
 import ./clues { Outlook, read_sign }
 import ./district { District, Street }
-import ./geometry { margin, middle_of, move_to }
+import ./geometry { cell_size, far_margin, margin, middle_of, move_to }
 import ./names { street_initial, street_name }
 import ./person { Person }
 import ./scenery { Awning, Building, Cobbles, Ground, Puddle, Station }
@@ -43,6 +43,22 @@ pub view Crowd(outlook: Outlook) {
   </g>
 }
 
+// An initial is at the other end of its street from any sign, so that it isn't taken for a count.
+pub view Initials(side: Int) {
+  edge = side * cell_size + far_margin / 2
+
+  for index in 0..side {
+    <Initial street={:column(index)} x={middle_of(index)} y={edge}/>
+  }
+  for index in 0..side {
+    <Initial street={:row(index)} x={edge} y={middle_of(index)}/>
+  }
+}
+
+view Initial(street: Street, x: Int, y: Int) {
+  <text class="initial" x={x} y={y} aria-hidden="true">{street_initial(street)}</text>
+}
+
 pub view Signs(outlook: Outlook) {
   for index in 0..outlook.district.side {
     <StreetEnd outlook={outlook} street={:column(index)} x={middle_of(index)} y={-margin / 2}/>
@@ -52,7 +68,7 @@ pub view Signs(outlook: Outlook) {
   }
 }
 
-// A street's sign if it has one, and otherwise just its initial.
+// A street's sign, if it has one.
 view StreetEnd(outlook: Outlook, street: Street, x: Int, y: Int) {
   if outlook.district.signs.first_where(it => it.street == street) is some(sign) {
     reading = read_sign(outlook.district, outlook.marks, sign)
@@ -67,8 +83,6 @@ view StreetEnd(outlook: Outlook, street: Street, x: Int, y: Int) {
     >
       <Signboard count={sign.awnings}/>
     </g>
-  } else {
-    <text class="initial" x={x} y={y} aria-hidden="true">{street_initial(street)}</text>
   }
 }
 

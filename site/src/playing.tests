@@ -25,7 +25,7 @@ pub fn drawing(tab: BrowserTab) -> Text {
     ("[data-verdict=possible]", "p"), ("[data-verdict=broken]", "!"), ("[data-verdict=met]", "+"),
   ]
 
-  side = tab.count(css(".sign, .initial")) / 2
+  side = tab.count(css(".initial")) / 2
   var picture = ""
   for at in 0..side * side {
     if at > 0 and at % side == 0 { picture.add("/") }

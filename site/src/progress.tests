@@ -37,8 +37,8 @@ test "solving the last puzzle that's listed brings ten more" {
 
 test "a district's signs are drawn on their own streets, and judge the marks there" {
   tab = open_level("drizzle-1")
-  expect tab.texts(css(".initial, .sign text"))
-    == ["A", "B", "3", "1", "1", "3", "2", "3", "4", "5"]
+  expect tab.texts(css(".initial")).join("") == "ABCDE12345"
+  expect tab.texts(css(".sign text")) == ["3", "1", "1", "3"]
   expect tab.texts(css(".crowd text")) == ["3", "1", "2", "1", "1", "1"]
   expect tab.attribute(css(".sign[aria-label^=First]"), "transform") == "translate(-31 50)"
   expect tab.is_visible(role(:img, "First Street has 3 awnings. You've marked 0."))
