@@ -1,0 +1,35 @@
+import test_tabs { BoundingBox, BrowserTab, css }
+import ./playing { click_cells, open_level }
+
+with test_tabs
+
+// A drop's box leaves out its outline.
+fn with_outline(drop: BoundingBox) -> BoundingBox {
+  edge = drop.width / 20.0
+  BoundingBox {
+    x: drop.x - edge,
+    y: drop.y - edge,
+    width: drop.width + 2.0 * edge,
+    height: drop.height + 2.0 * edge,
+  }
+}
+
+// An SVG is painted in the document's order, so a drop shows whole if nothing after it overlaps it.
+fn expect_drops_clear(tab: BrowserTab) {
+  painted = tab.bounding_boxes(css(".drop, .board svg :not(g, .drop *)"))
+  to_be_read = tab.bounding_boxes(css(".person text, .stamp, .gone text"))
+  for drop in tab.bounding_boxes(css(".drop")) {
+    place = painted.find(drop) else panic("a drop has moved")
+    expect painted[place + 1..].count(shape => shape.overlaps(with_outline(drop))) == 0
+    expect to_be_read.count(box => box.overlaps(with_outline(drop))) == 0
+  }
+}
+
+test "all eleven of Ada's drops show whole on Cloudburst 2" {
+  set_time_limit(120s)
+  tab = open_level("cloudburst-2")
+  click_cells(tab, "C1")
+  expect tab.texts(css(".hint h3, .figure")) == ["Ada at C1", "1", "10"]
+  expect tab.count(css(".drop")) == 11
+  expect_drops_clear(tab)
+}
