@@ -28,6 +28,7 @@ It's written in Stet, whose pages are experimental. It has only been tried in Ch
 7. A save that can't be read isn't salvaged. Every puzzle starts afresh, and the visit that finds it says so, until the level is changed or the page is reloaded.
 8. Start over doesn't ask first, since Undo takes it back. It's always on one line with Undo and Redo.
 9. Every column has its letter below the map and every row its number on the right, opposite the signs. An 8 × 8 map fits a window 320 pixels wide, with cells at least 32 across.
+10. Every drop on a hint's route shows whole, and covers no person's number or badge.
 
 The brief left these open, and they were decided here:
 

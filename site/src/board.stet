@@ -3,7 +3,7 @@ import ./dash_clock
 import ./dash_layer { Runners, Tracks }
 import ./game
 import ./geometry { cell_size, far_margin, margin }
-import ./hint_layer { HintLayer }
+import ./hint_layer { HintDrops, HintLayer }
 import ./map { Crowd, Initials, Signs, Stations, Tiles }
 import ./train { Train, train_height }
 
@@ -35,6 +35,7 @@ pub view Board() {
       } else {
         <Crowd outlook={game.outlook}/>
       }
+      <HintDrops/>
     </svg>
     <CellButtons
       class="over-cells"

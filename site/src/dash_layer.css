@@ -2,7 +2,7 @@ polyline { fill: none; stroke-linecap: round; stroke-linejoin: round }
 .casing { stroke: var(--ink); stroke-width: 8 }
 .track { stroke-width: 5.5 }
 .gone circle { stroke: var(--ink); stroke-width: 3 }
-.gone text { fill: var(--ink); font-size: 34px }
+.gone :global(text) { fill: var(--ink); font-size: 34px }
 .splash { fill: none; stroke: white; stroke-width: 4; opacity: 0 }
 
 @media (prefers-reduced-motion: no-preference) {

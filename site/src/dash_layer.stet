@@ -2,7 +2,7 @@
 import ./dash { Runner }
 import ./district { District }
 import ./geometry { center, move_to }
-import ./person { Person, hue }
+import ./person { Numeral, Person, hue }
 import ./trail { points }
 
 pub view Tracks(district: District, runners: [Runner], time: F64) {
@@ -40,7 +40,7 @@ pub view Runners(district: District, runners: [Runner], time: F64) {
         } else {
           <g class="gone">
             <circle r="29" fill="hsl({hue(runner.start)} 85% 74%)"/>
-            <text>{runner.soaking()}</text>
+            <Numeral number={runner.soaking()}/>
           </g>
         }
       </g>

@@ -23,7 +23,7 @@ pub view Tiles(outlook: Outlook) {
   }
 }
 
-// The station and the people are layers of their own, so that no route is drawn over them.
+// The station and the people are layers of their own, so that no route's line is drawn over them.
 pub view Stations(district: District) {
   for cell, lot in district.lots if lot == :station key cell {
     <g class="tile" data-cell={cell} transform={move_to(district, cell)} aria-hidden="true">

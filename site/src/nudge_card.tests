@@ -49,7 +49,7 @@ test "a nudge draws the shortcut that an awning would make" {
   ]
   expect tab.attribute(css(".trail .line"), "points")
     == "250,50 350,50 350,150 350,250 250,250 250,350"
-  expect tab.texts(css(".trail .drop")) == ["1", "2"]
+  expect tab.texts(css("[data-kind=shortcut] .drop")) == ["1", "2"]
 }
 
 test "wrong marks come first, even if no clue is red, and a move closes the nudge" {

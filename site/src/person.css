@@ -3,7 +3,7 @@
 .person[data-verdict=broken] { --coat: var(--broken); --number: white }
 
 .coat, .stamp circle { fill: var(--coat); stroke: var(--ink); stroke-width: 2.5; transition: fill .2s }
-text { fill: var(--number); font-size: 38px }
+.person text { fill: var(--number); font-size: 38px }
 
 .legs, .eyes, .stamp path { fill: none; stroke: var(--ink); stroke-linecap: round; stroke-linejoin: round }
 .legs { stroke-width: 5 }

@@ -6,7 +6,7 @@ pub view Person(number: Int, variety: Int, verdict: Verdict = :possible) {
     <path class="legs" d="M-9 32v11h-5M9 32v11h5"/>
     <path class="coat" d="M0-26C12-14 28-2 28 14C28 29 15 36 0 36S-28 29-28 14C-28-2-12-14 0-26z"/>
     <g transform="translate(0 -25)"><Head variety={variety}/></g>
-    <text y="13">{number}</text>
+    <Numeral number={number} y="13"/>
     if verdict != :possible {
       <g class="stamp" transform="translate(32 -31)">
         <circle r="11"/>
@@ -14,6 +14,13 @@ pub view Person(number: Int, variety: Int, verdict: Verdict = :possible) {
       </g>
     }
   </g>
+}
+
+// A person's number. Two digits are squeezed, to leave room for a route's drop beside them.
+pub view Numeral(number: Int, ...text) {
+  width: Int? = if number >= 10 { 33 } else { none }
+
+  <text textLength={width} lengthAdjust="spacingAndGlyphs" ...>{number}</text>
 }
 
 const hats: List<Text> = [

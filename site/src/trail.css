@@ -1,6 +1,6 @@
-.trail { --color: white }
-.trail[data-kind=best] { --color: var(--best) }
-.trail[data-kind=worst] { --color: var(--worst) }
+[data-kind=best] { --color: var(--best) }
+[data-kind=worst] { --color: var(--worst) }
+[data-kind=shortcut] { --color: white }
 
 polyline { fill: none; stroke-linecap: round; stroke-linejoin: round }
 .casing { stroke: var(--ink); stroke-width: 12 }
