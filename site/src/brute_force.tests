@@ -7,7 +7,7 @@ import ./district { District, Sign }
 import ./levels { LessonNumber, Level, lessons }
 import ./marks { Mark }
 import ./names { street_name }
-import ./playing { open_level }
+import ./playing { badge, open_level }
 
 const no_route = 1000
 
@@ -72,6 +72,21 @@ fn verdict(wanted: Int, low: Int, high: Int) -> Text {
   if not (low <= wanted <= high) { "broken" } else if low == high { "met" } else { "possible" }
 }
 
+table badge_for(shown: Str) -> Str {
+  "met"    => "tick"
+  "broken" => "exclamation"
+  else     => "none"
+}
+
+fn sign_words(sign: Sign, low: Int, high: Int) -> Text {
+  awnings = sign.awnings.with_noun("awning", "awnings")
+  var words = "{street_name(sign.street)} has {awnings}. You've marked {low}."
+  if low == sign.awnings and high == sign.awnings { words.add(" Met.") }
+  if low > sign.awnings { words.add(" Broken: too many.") }
+  if high < sign.awnings { words.add(" Broken: too little room.") }
+  words
+}
+
 // The proofs end at a Reading. This follows it to the screen, which could be handed other marks, or
 // judge a number by its neighbors' as the solver does.
 test "each verdict, range and count on the page agrees with walking every route" with test_tabs {
@@ -97,6 +112,7 @@ test "each verdict, range and count on the page agrees with walking every route"
     person = css(".crowd [data-cell='{cell}'] .person")
     expect tab.texts(person) == ["{number}"]
     expect tab.attribute(person, "data-verdict") == verdicts.last()
+    expect badge(tab, ".crowd [data-cell='{cell}']") == badge_for(verdict(number, low, high))
 
     tab.press_in(css("#cell-{cell}"), "enter")
     expect tab.texts(css(".best .figure")) == ["{low}"]
@@ -108,8 +124,11 @@ test "each verdict, range and count on the page agrees with walking every route"
   for sign in district.signs {
     (low, high) = (counted_by(district, sign, fewest), counted_by(district, sign, most))
     verdicts.push(verdict(sign.awnings, low, high))
-    board = css(".sign[aria-label^='{street_name(sign.street)}']")
-    expect tab.attribute(board, "data-verdict") == verdicts.last()
+    board = ".sign[aria-label^='{street_name(sign.street)}']"
+    expect tab.attribute(css(board), "data-verdict") == verdicts.last()
+    expect badge(tab, board) == badge_for(verdict(sign.awnings, low, high))
+    expect tab.attribute(css(board), "aria-label") == sign_words(sign, low, high)
+    expect tab.attribute(css(board), "data-tip") == sign_words(sign, low, high)
   }
 
   broken = verdicts.count(it => it == "broken")

@@ -151,6 +151,25 @@ pub fn read_sign(district: District, marks: [Mark], sign: Sign) -> Reading {
   }
 }
 
+// What a sign's label says after its counts.
+pub fn remark_on_sign(district: District, marks: [Mark], sign: Sign) -> Text? {
+  require marks.size == district.lots.size
+  spec marked = district.awnings_on(sign.street, fewest_awnings(district, marks))
+  spec room = district.awnings_on(sign.street, most_awnings(district, marks))
+  claim (result == "Met.") == (marked == sign.awnings and room == sign.awnings)
+  claim (result == "Broken: too many.") == (marked > sign.awnings)
+  claim (result == "Broken: too little room.") == (room < sign.awnings)
+  claim (result is none) == (marked <= sign.awnings <= room and marked < room)
+
+  reading = read_sign(district, marks, sign)
+  match reading.verdict() {
+    :met => "Met."
+    :broken if reading.low > reading.wanted => "Broken: too many."
+    :broken => "Broken: too little room."
+    :possible => none
+  }
+}
+
 pub fn Outlook.count_broken(self) -> Int {
   claim result
     == @district.people().count(cell => breaks_number(@district, @marks, cell, @best.goal))

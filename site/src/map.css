@@ -6,7 +6,7 @@
   .initial { font-size: 28px }
 }
 
-.face { fill: #f1f6ff; transition: fill .2s }
+.face { fill: #f1f6ff }
 .count { fill: var(--ink); font-size: 31px }
 .sign[data-verdict=met] rect { fill: var(--met) }
 .sign[data-verdict=broken] rect { fill: var(--broken) }

@@ -1,10 +1,11 @@
 // The district as it stands: its cells, and the signs and initials round its edge.
-import ./clues { Outlook, read_sign }
+import ./clues { Outlook, read_sign, remark_on_sign }
 import ./district { District, Street }
 import ./geometry { cell_size, far_margin, margin, middle_of, move_to }
 import ./names { street_initial, street_name }
 import ./person { Person }
 import ./scenery { Awning, Building, Cobbles, Ground, Puddle, Station }
+import ./stamp { Stamp }
 
 pub view Tiles(outlook: Outlook) {
   for cell, lot in outlook.district.lots if lot != :station key cell {
@@ -72,8 +73,13 @@ pub view Signs(outlook: Outlook) {
 view StreetEnd(outlook: Outlook, street: Street, x: Int, y: Int) {
   if outlook.district.signs.first_where(it => it.street == street) is some(sign) {
     reading = read_sign(outlook.district, outlook.marks, sign)
-    summary = "{street_name(street)} has {sign.awnings.with_noun("awning", "awnings")}. You've marked {reading.low}."
+    counts = "{street_name(street)} has {sign.awnings.with_noun("awning", "awnings")}. You've marked {reading.low}."
+    remark = remark_on_sign(outlook.district, outlook.marks, sign)
+    summary = if remark is some(words) { "{counts} {words}" } else { counts }
+
+    // An open tooltip doesn't follow its element's words, so new words get a new element.
     <g
+      key={summary}
       class="sign"
       data-verdict={reading.verdict().name}
       transform="translate({x} {y})"
@@ -82,6 +88,7 @@ view StreetEnd(outlook: Outlook, street: Street, x: Int, y: Int) {
       data-tip={summary}
     >
       <Signboard count={sign.awnings}/>
+      <Stamp verdict={reading.verdict()} x={19} y={-23}/>
     </g>
   }
 }

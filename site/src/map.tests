@@ -1,5 +1,5 @@
-import test_tabs { BoundingBox, BrowserTab, css }
-import ./playing { cell, open_level }
+import test_tabs { BoundingBox, BrowserTab, css, role, wait }
+import ./playing { badge, cell, click_cells, open_level }
 
 with test_tabs
 
@@ -53,5 +53,70 @@ test "a map of any size names every street, away from the counts, and has room f
       // No sign is in the line that the numbers are read down.
       expect not signs.any(sign => sign.overlaps(BoundingBox { ..number, y: sign.y }))
     }
+  }
+}
+
+const eel_lane = ".sign[aria-label^=Eel]"
+
+test "a sign's color, badge and words follow the marks" {
+  set_time_limit(120s)
+  tab = open_level("drizzle-1")
+  for (e2, e5, verdict, shape, ending) in [
+    ("a", "backspace", "possible", "none", "1."),
+    ("a", "o", "met", "tick", "1. Met."),
+    ("a", "a", "broken", "exclamation", "2. Broken: too many."),
+    ("o", "o", "broken", "exclamation", "0. Broken: too little room."),
+  ] {
+    tab.press_in(cell("E2"), e2)
+    tab.press_in(cell("E5"), e5)
+    words = "Eel Lane has 1 awning. You've marked {ending}"
+    expect tab.attribute(css(eel_lane), "data-verdict") == verdict
+    expect badge(tab, eel_lane) == shape and tab.name_of(css(eel_lane)) == words
+
+    tab.hover(css("h1"))
+    tab.hover(css(eel_lane))
+    wait(1s)
+    expect tab.texts(role(:tooltip)) == [words]
+  }
+}
+
+test "an open tooltip doesn't keep the words from before a move" {
+  set_time_limit(120s)
+  (other_tab, tab) = (open_level("drizzle-1"), open_level("drizzle-1"))
+  click_cells(tab, "E2 E5")
+  tab.hover(css(eel_lane))
+  wait(1s)
+  expect tab.has_text(role(:tooltip), "Broken: too many.")
+  match each(0..3) {
+    0 => tab.press("o")
+    1 => tab.press("ctrl+z")
+    else => click_cells(other_tab, "E5")
+  }
+
+  // The tooltip needs a moment to notice, and a test's clock only moves while it waits.
+  wait(1s)
+  expect tab.attribute(css(eel_lane), "data-verdict") != "broken"
+  expect tab.texts(role(:tooltip)).all(tip => tip == tab.name_of(css(eel_lane)))
+}
+
+test "every sign of a solved map has a tick, though nothing is marked open" {
+  tab = open_level("drizzle-1")
+  click_cells(tab, "A1 B1 C1 D2 A3 B3 C3 C4 E5")
+  for street in ["Candle", "Draper", "Eel", "First"] {
+    sign = ".sign[aria-label^={street}]"
+    expect badge(tab, sign) == "tick" and tab.name_of(css(sign)).ends_with(". Met.")
+  }
+}
+
+test "no sign's badge covers a count, a cell or another sign" {
+  set_time_limit(120s)
+  tab = open_level("cloudburst-2")
+  for at in 0..64 { tab.press_in(css("#cell-{at}"), "o") }
+  for (width, height) in [(1280, 800), (320, 640)] {
+    tab.resize(width, height)
+    expect_edges_clear(tab, width, height)
+    (stamps, counts) = (tab.bounding_boxes(css(".sign .stamp")), tab.bounding_boxes(css(".count")))
+    expect stamps.size == 6
+    expect not stamps.any(stamp => counts.any(count => count.overlaps(stamp)))
   }
 }

@@ -1,18 +1,14 @@
 import ./clues { Verdict }
+import ./stamp { Stamp }
 
-// Someone in a drop-shaped raincoat, with a number on it. A badge backs up the coat's color.
+// Someone in a drop-shaped raincoat, with a number on it.
 pub view Person(number: Int, variety: Int, verdict: Verdict = :possible) {
   <g class="person" data-verdict={verdict.name}>
     <path class="legs" d="M-9 32v11h-5M9 32v11h5"/>
     <path class="coat" d="M0-26C12-14 28-2 28 14C28 29 15 36 0 36S-28 29-28 14C-28-2-12-14 0-26z"/>
     <g transform="translate(0 -25)"><Head variety={variety}/></g>
     <Numeral number={number} y="13"/>
-    if verdict != :possible {
-      <g class="stamp" transform="translate(32 -31)">
-        <circle r="11"/>
-        <path d={if verdict == :met { "M-5 0l4 4l6-8" } else { "M0-6v6m0 5v.5" }}/>
-      </g>
-    }
+    <Stamp verdict={verdict} x={32} y={-31}/>
   </g>
 }
 

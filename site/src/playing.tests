@@ -36,3 +36,13 @@ pub fn drawing(tab: BrowserTab) -> Text {
 
   picture
 }
+
+// The shape on the badge of the clue that a selector picks.
+pub fn badge(tab: BrowserTab, clue: Str) -> Text {
+  if tab.count(css("{clue} .stamp")) == 0 { return "none" }
+  match tab.attribute(css("{clue} .stamp path"), "d") else "" {
+    "M-5 0l4 4l6-8" => "tick"
+    "M0-6v6m0 5v.5" => "exclamation"
+    else => panic("an unknown badge")
+  }
+}

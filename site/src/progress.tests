@@ -44,7 +44,7 @@ test "a district's signs are drawn on their own streets, and judge the marks the
   expect tab.is_visible(role(:img, "First Street has 3 awnings. You've marked 0."))
   click_cells(tab, "E2 E5")
   expect tab.attribute(css(".sign[data-verdict=broken]"), "aria-label")
-    == "Eel Lane has 1 awning. You've marked 2."
+    == "Eel Lane has 1 awning. You've marked 2. Broken: too many."
   expect tab.attribute(css(".sign[data-verdict=broken]"), "transform") == "translate(450 -31)"
   expect tab.texts(css(".standing")) == ["13 cells undecided, 1 clue broken"]
   click_cells(tab, "E5")

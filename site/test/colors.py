@@ -69,6 +69,8 @@ with open_site(os.environ["SITE"]) as tab:
         click_cells(tab, clicks)
         expect_colors(tab, ".crowd .person", people)
         expect_colors(tab, ".sign", signs)
+        for badges, clues in [(".crowd .stamp", people), (".sign .stamp", signs)]:
+            expect_colors(tab, badges, " ".join(it for it in clues.split() if it != "plain"))
         expect_colors(tab, ".gauge .wanted span", gauge)
 
     tab.click("[aria-label='How to play']")
