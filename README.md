@@ -25,7 +25,7 @@ It's written in Stet, whose pages are experimental. It has only been tried in Ch
 4. One press of a key never gives more than one stage of a nudge, however long it's held. That goes for N, and for a key on the nudge button.
 5. A sign's color, badge and words always agree with each other and with the marks. A met sign is green, has a tick and adds "Met." to its tooltip and spoken label. A broken one is red, has an exclamation mark and adds "Broken: too many." or "Broken: too little room." Any other has no badge, and adds nothing.
 6. A link always gives the same puzzle, and a save that can be read keeps its marks and ticks.
-7. A save that can't be read isn't salvaged. Every puzzle starts afresh, and the visit that finds it says so, until the level is changed or the page is reloaded.
+7. A save that can't be read isn't salvaged. Every puzzle starts afresh, and the visit that finds it says so, until the level is changed or the page is reloaded. An earlier build's save that it had replaced doesn't come back. A tab that's already open loses nothing, and so shows no notice.
 8. Start over doesn't ask first, since Undo takes it back. It's always on one line with Undo and Redo.
 9. Every column has its letter below the map and every row its number on the right, opposite the signs. An 8 × 8 map fits a window 320 pixels wide, with cells at least 32 across.
 10. Every drop on a hint's route shows whole, and covers no person's number or badge.
@@ -92,4 +92,4 @@ The page uses the look, icons, dialog, tooltips, shortcuts and extra/undo. It le
 - **widgets/list_keys,** which moves along one axis, where the map has two.
 - **extra/zoomable,** since a drag paints here, and the largest map fits a phone.
 - **Tabs and menus,** since the puzzles fit in one dialog, where progress in every weather shows at once.
-- **Toasts,** since a hint has to stay while it's being thought about.
+- **Toasts,** since a hint has to stay while it's being thought about, and the notice of a lost save has to stay for a whole level without covering any of it.

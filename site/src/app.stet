@@ -8,6 +8,7 @@ import ./game
 import ./help { Help }
 import ./panel { Panel }
 import ./picker { Picker }
+import ./progress
 import ./rain { Rain }
 
 // The generator is several times faster as Wasm than as JavaScript.
@@ -31,6 +32,7 @@ view Page() {
         "That link doesn't name a puzzle, so here's another."
       </p>
     }
+    if progress.was_lost { <LostSaveNotice/> }
     <main>
       if game.is_ready {
         <Board key={game.level.slug()}/>
@@ -43,6 +45,20 @@ view Page() {
     </main>
     <tooltips.Tooltips popup_class="click-through"/>
   </div>
+}
+
+view LostSaveNotice() {
+  // A screen reader may pass over an alert that comes with the page, so it's drawn again after that.
+  var has_settled = false
+
+  task settle {
+    await sleep(1s)
+    @has_settled = true
+  }
+
+  <p class="alert warning" role="alert" key={@has_settled}>
+    "Your saved progress couldn't be read, so every puzzle starts afresh."
+  </p>
 }
 
 view Header() {

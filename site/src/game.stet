@@ -42,6 +42,16 @@ tested claim if @hint is some(:nudge(shown, _)) {
   nudge_for(@current.puzzle, @current.marks) == shown
 }
 
+// The notice of a lost save stays until the player changes level.
+var latest_level = @level
+
+task dismiss_loss {
+  restart on @level
+
+  if @level != @latest_level { progress.dismiss_loss() }
+  @latest_level = @level
+}
+
 task load_level {
   restart on @level
 

@@ -12,10 +12,24 @@ data Progress {
 
 Progress is Json
 
+const save_key = "driest-way-home"
+
 // Only `:unsent` outlasts a browser that's killed. Earlier builds saved in `:local`, and a player
-// carries on from that.
-live saved_locally = storage.slot("driest-way-home", Progress {})
-live saved = storage.slot("driest-way-home", @saved_locally.value, area: :unsent)
+// carries on from that, unless it has been replaced, even by a save that can't be read.
+var is_local_replaced = Storage.get(:unsent, save_key) is not none
+live saved_locally = storage.slot(save_key, Progress {})
+live carried_over = if @is_local_replaced { Progress {} } else { @saved_locally.value }
+live saved = storage.slot(save_key, @carried_over, area: :unsent)
+
+// Whether to tell the player that their save couldn't be read. It's a var, since the visit soon
+// writes one that can be.
+pub var was_lost = if @is_local_replaced {
+  @saved.is_unreadable
+} else {
+  @saved_locally.is_unreadable
+}
+
+pub fn dismiss_loss() { @was_lost = false }
 
 pub fn last_played() -> Level { Level.from_slug(@saved.value.last_played) else :lesson(1) }
 

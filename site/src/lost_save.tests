@@ -1,0 +1,89 @@
+// A save that can't be read isn't salvaged, but the player is told.
+import test_tabs { BrowserTab, css, open_tab, role, wait }
+import ./playing { click_cells, drawing, open_level, wait_for_map }
+
+with test_tabs
+
+const save_key = "driest-way-home"
+const notice = "Your saved progress couldn't be read, so every puzzle starts afresh."
+const readable = `{"solved": ["lesson-2"]}`
+
+fn is_told(tab: BrowserTab) -> Bool { tab.texts(role(:alert)).has(notice) }
+
+fn ticks(tab: BrowserTab) -> List<Text> {
+  tab.click("Puzzles")
+  solved = tab.texts(css("a.solved"))
+  tab.press("escape")
+  solved
+}
+
+// `earlier` is what an earlier build saved.
+fn open_with(address: Str, save: Str?, earlier: Str? = none) -> BrowserTab {
+  planter = open_level("lesson-1")
+  planter.store(:local, save_key, earlier)
+  planter.store(:unsent, save_key, save)
+  planter.close()
+  open_tab(address)
+}
+
+test "the notice stays through a move, which is saved, and goes at a reload" {
+  set_time_limit(120s)
+  tab = open_with("/?play=lesson-1", "nonsense")
+  expect is_told(tab) and drawing(tab) == "p#p./.##./..../##S#"
+  before = tab.bounding_box(css(".cells"))
+  click_cells(tab, "A2")
+  wait(1m)
+  expect is_told(tab) and tab.bounding_box(css(".cells")) == before
+  tab.reload()
+  expect not is_told(tab) and drawing(tab) == "p#p./A##./..../##S#"
+}
+
+test "the notice goes at a change of level, and Back doesn't bring it back" {
+  tab = open_with(each("/", "/?play=drizzle-1", "/?play=hail-3"), "nonsense")
+  if each(true, false) { wait_for_map(tab) }
+  expect is_told(tab)
+  tab.click("Puzzles")
+  tab.click("Lesson 2: The long way round")
+  expect not is_told(tab)
+  tab.back()
+  wait_for_map(tab)
+  expect not is_told(tab)
+}
+
+// An earlier build's save only counts while there's no later one.
+test "the player is told just when the save that counts can't be read, and then has no ticks" {
+  saves: List<Text?> = [
+    none,
+    readable,
+    "nonsense",
+    "",
+    `{"solved": ["lesson-2"], "marks": {"lesson-1": ["tent"]}}`,
+  ]
+  (earlier, later) = (saves[each(0..saves.size)], saves[each(0..saves.size)])
+  counted = if later is none { earlier } else { later }
+  kept: List<Text> = if counted == readable { ["2"] } else { [] }
+
+  tab = open_with("/", later, earlier: earlier)
+  expect is_told(tab) == (counted is not none and counted != readable)
+  expect ticks(tab) == kept
+  tab.reload()
+  expect not is_told(tab) and ticks(tab) == kept
+}
+
+test "a tab that's open when its save is damaged loses nothing, and so says nothing" {
+  tab = open_level("lesson-1")
+  click_cells(tab, "A2")
+  tab.store(:unsent, save_key, "nonsense", is_heard: each(true, false))
+  click_cells(tab, "A3")
+  expect not is_told(tab)
+  tab.reload()
+  expect not is_told(tab) and drawing(tab) == "p#p./A##./A.../##S#"
+}
+
+test "only the visit that finds the save is told, and another tab's moves don't end its notice" {
+  (first, second) = (open_with("/", "nonsense"), open_level("lesson-1"))
+  click_cells(first, "A2")
+  click_cells(second, "A3")
+  expect is_told(first) and not is_told(second)
+  for tab in [first, second] { expect drawing(tab) == "p#p./A##./A.../##S#" }
+}
