@@ -47,6 +47,7 @@ These hold for every district and every set of marks, in any call that returns. 
 | A person's range is their least soaking with the undecided cells covered, and with them open. However those cells are decided, their soaking is within it. | clues.stet |
 | A number is judged broken exactly when it's outside that range, and a sign exactly when it has too many awnings or too little room. Neither is judged broken while the marks can still lead to a solution, and the count of broken clues is exact. | clues.stet |
 | A sign's range is from the awnings marked in its street to those that it has room for. | clues.stet |
+| The remark that's chosen for a sign is "Met.", "Broken: too many." or "Broken: too little room." exactly when that's true of the marks, and otherwise there's none. Putting it in the label and the tooltip is only tested. | clues.stet |
 | More marks never mend a broken clue. One that's judged met is right however the rest is decided. | clues.stet |
 | A map is judged solved exactly when the marked awnings satisfy every number and sign, and no drag is under way. | clues.stet, round.stet |
 | Any puzzle that the page can hold has exactly one solution. It never needs a guess, whichever right marks have been made so far. | puzzle.stet, solver.stet |
@@ -70,17 +71,22 @@ Each district is solved by deduction as it's loaded, and the page panics if that
 
 | What | Where, in site |
 |-|-|
-| A broken clue is drawn red, a met one green, and no other clue has any red. This reads the built page's pixels. | test/colors.py |
-| The verdicts, ranges and counts on the screen are those of the player's marks. | src/brute_force.tests |
+| A broken clue and its badge are drawn red, a met one green, and no other clue has any red. This reads the built page's pixels. | test/colors.py |
+| The verdicts, badges, ranges, counts and signs' words on the screen are those of the player's marks. | src/brute_force.tests, src/map.tests |
 | A link goes on giving the same district, for the lessons and for the first ten and the last in each weather. | src/links.tests |
 | The generator's districts aren't refused, and have no two signs on a street or two people of one name. | src/generator.tests |
 | A nudge's other words, and the shortcut that it draws. An open nudge is always the one for the current marks. | src/nudge.tests, src/nudge_card.tests, and the `tested claim` in src/game.stet |
+| One press of a key gives one stage of a nudge, and other keys repeat. | src/nudge_card.tests |
 | The order of the marks that clicks go through, just which cells a drag paints, and undoing several moves in a row. | src/round_model.tests |
 | The dash's timing and drawing, and the train. | src/dash.tests |
 | Painting by mouse, touch and keys, saving, and two tabs at once. | src/app.tests, src/progress.tests |
 | A drag is over once its pointer is up, whatever interrupted it. | src/interruptions.tests, test/lost_release.py |
 | No move slides the map under the pointer, and no tooltip takes a click. | src/steady_map.tests, src/tooltips.tests |
 | A hint's gauge can be read on a small phone. | src/range_card.tests |
+| Every street's letter or number shows, nothing at the map's edges overlaps, and the largest map fits a small phone. | src/map.tests |
+| Every drop shows whole, and covers no number or badge. | src/trail.tests |
+| Undo, Redo and Start over stay on one line. | src/toolbar.tests |
+| The player is told just when their save can't be read. The notice is an alert, but no real screen reader has been tried. | src/lost_save.tests |
 | Marks and solved levels outlast a browser that's killed. | test/crash.py |
 
 Links and saved marks name a district by its weather and number. So a change to generator.stet, or to what solver.stet can deduce, can change what they refer to, and links.tests is there to stop that.
