@@ -67,5 +67,8 @@ test "the page draws the same district for the largest link" with test_tabs {
   tab = open_level("cloudburst-1")
   expect drawing(tab) == ".p..#p.#/.p.p.pp#/p......./.p...p.#/p..p..p#/..p.#..p/..#...#p/pp#.#+S."
   expect tab.texts(css(".crowd text")).join(" ") == "3 3 3 2 2 2 4 4 1 4 1 1 2 1 1 3 3 0"
-  expect tab.texts(css(".initial, .sign text")).join(" ") == "A B C 5 E F 2 1 3 3 3 1 5 6 7 8"
+  streets = ["Draper", "Ginger", "Honey", "First", "Second", "Fourth"]
+  counts = streets.flat_map(street => tab.texts(css(".sign[aria-label^={street}]")))
+  expect counts.join(" ") == "5 2 1 3 3 1" and tab.count(css(".sign")) == streets.size
+  expect tab.texts(css(".initial")).join("") == "ABCDEFGH12345678"
 }
