@@ -48,7 +48,7 @@ view Page() {
 }
 
 view LostSaveNotice() {
-  // A screen reader may pass over an alert that comes with the page, so it's drawn again after that.
+  // A screen reader may pass over an alert that comes with the page, so it's soon drawn again.
   var has_settled = false
 
   task settle {
