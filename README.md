@@ -15,6 +15,7 @@ It's written in Stet, whose pages are experimental. It has only been tried in Ch
 - **Click a person** to see the best and worst soaking that your marks leave them, with a route for each.
 - **Ask for a nudge** to be told where to look, and then why a cell must be as it is.
 - **Puzzles** has five lessons, and generated districts from 5 × 5 to 8 × 8. Each has a link, such as `?play=downpour-7`, and your marks are kept in the browser, even through a crash.
+- **Make your own,** in Puzzles, opens your draft at `?make`. Paint a district, add clues until it's fair, and send its link to a friend. **Remix** makes any solved map your draft.
 - **How to play** lists the keys.
 
 ## The rules that it keeps
@@ -29,6 +30,12 @@ It's written in Stet, whose pages are experimental. It has only been tried in Ch
 8. Start over doesn't ask first, since Undo takes it back. It's always on one line with Undo and Redo.
 9. Every column has its letter below the map and every row its number on the right, opposite the signs. An 8 × 8 map fits a window 320 pixels wide, with cells at least 32 across.
 10. Every drop on a hint's route shows whole, and covers no person's number or badge.
+11. Whatever its link, a puzzle that opens has one solution that needs no guess. No link or draft breaks the page.
+12. A draft is from 4 × 4 to 8 × 8, and has one station and at most 26 people. Its numbers and counts are worked out from its awnings, and someone who's walled in shows "?".
+13. A draft's verdict is the first that applies of: no person, someone walled in, no awning, cells that nudges would leave undecided, and fair. Those cells are ringed. The numbers, rings, verdict and link on screen are never those of an earlier draft, and no verdict slides the map.
+14. Add a clue adds the one sign, or person on an open cell, that leaves the fewest rings, and nothing unless it leaves fewer. Ties go to rows from the top, then columns from the left, then people in reading order. It never adds someone who's walled in, or a 27th, and takes under two seconds.
+15. Only a fair draft has a link. It opens just that district, whose solution is just the draft's awnings, and the same district always has the same link. A link that's cut short, or whose district couldn't be drawn or wouldn't be called fair, names no puzzle.
+16. There's one draft, which is kept through reloads and across tabs as marks are. Undo and Redo cover every change to it, including its size, Start over and Remix. Making never changes a puzzle's marks.
 
 The brief left these open, and they were decided here:
 
@@ -36,6 +43,30 @@ The brief left these open, and they were decided here:
 - The cell that someone starts on isn't counted, and nor is the station, which has a roof. That roof isn't an awning.
 - Everyone stands in the open, so entering another person's cell costs 1.
 - A street is a whole row or column, even where a building interrupts it. Its sign turns red at too many awnings, or too little room for them.
+
+So were these, about drafts:
+
+- A drag paints every cell that it passes, as one change. The station only follows the pointer, and harms nothing on its way. A right click paints Open.
+- The draft is saved apart from the marks, so damage to one never costs the other. A draft that can't be read is treated as in rule 7, with a notice of its own at `?make`.
+- A draft of 7 × 7 or more is judged in the background. For that moment it says "Checking…", and has no rings or link. Changing the draft abandons a search for a clue.
+- An address with both `play` and `make` plays.
+
+## A homemade district's link
+
+    ?play=home-ppp2-43pp-xxpp-sppp-xxx1-x21x
+
+After `home` come the map's rows from the top, then the rows' signs from the top, and then the columns' signs from the left. Each of those groups has a hyphen before it, and one character for each cell or street. The longest link has 94 characters after `?play=`.
+
+| Character | In the map | Among the signs |
+|-|-|-|
+| `p` | paving, with or without an awning | |
+| `s` | the station | |
+| `x` | a building | no sign |
+| `0` to `9` | a person with that number | a sign with that count |
+| `A` to `Z` | a person with 10 to 35 | |
+| `a` to `o` | a person with 36 to 50 | |
+
+No number is larger, since a shortest route takes at most three cells of any 2 × 2 block.
 
 ## What's proved
 
