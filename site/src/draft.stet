@@ -1,0 +1,115 @@
+// A district as its maker draws it. It has the awnings, and its clues are worked out from those.
+import json { Json }
+import ./district { District, Lot, Sign, Street }
+import ./forecast { Forecast }
+
+pub const train_seats = 26
+
+pub type DraftSide = Int where 4 <= it <= 8
+
+// What has been painted on a cell.
+pub type Plot = awning | open | building | person | station
+pub Plot is Json
+
+// `signs` says of each street whether it has one, in the order of `street_at`.
+pub type Draft {
+  pub readonly side: DraftSide,
+  pub readonly plots: List<Plot>,
+  pub readonly signs: List<Bool>,
+}
+  claim @plots.size == @side * @side and @signs.size == 2 * @side
+  claim @plots.count(plot => plot == :station) == 1
+  claim @plots.count(plot => plot == :person) <= train_seats
+
+pub Draft is Json
+
+// It's all open, with the station at the bottom left.
+pub fn Draft.new(side: DraftSide = 5) -> Draft {
+  claim result.side == side and not result.signs.has(true)
+  claim every cell, plot in result.plots {
+    plot == if cell == (side - 1) * side { Plot.station } else { Plot.open }
+  }
+
+  var plots = List.filled(side * side, Plot.open)
+  plots[(side - 1) * side] = :station
+  Draft { side, plots, signs: List.filled(2 * side, false) }
+}
+
+// The rows from the top come first, and then the columns from the left.
+pub fn street_at(side: Int, place: Int) -> Street {
+  if place < side { :row(place) } else { :column(place - side) }
+}
+
+pub fn Draft.count(self, wanted: Plot) -> Int { @plots.count(plot => plot == wanted) }
+
+// Returns false if it's refused because the train is full.
+pub fn Draft.paint(edit self, cell: Int, plot: Plot) -> Bool {
+  require 0 <= cell < @plots.size
+  spec under = old @plots[cell]
+  claim result
+    == not (plot == :person and under is not :person | :station and old @count(:person) == 26)
+  claim @side == old @side and @signs == old @signs
+
+  // Nothing paints over the station.
+  claim @plots[cell] == if result and under != :station { plot } else { under }
+
+  // No other cell changes, except that the station leaves an open one behind.
+  claim every other, was in old @plots {
+    other == cell
+      or @plots[other] == if was == :station and plot == :station { Plot.open } else { was }
+  }
+
+  if @plots[cell] == plot or @plots[cell] == :station { return true }
+  if plot == :person and @count(:person) == train_seats { return false }
+  if plot == :station {
+    @plots[@plots.find(:station) else panic("there's no station")] = :open
+  }
+
+  @plots[cell] = plot
+  true
+}
+
+pub fn Draft.toggle_sign(edit self, place: Int) {
+  require 0 <= place < @signs.size
+  claim @plots == old @plots and @signs == (old @signs).with_item_at(place, not old @signs[place])
+
+  @signs[place] = not @signs[place]
+}
+
+pub fn Draft.awnings(self) -> List<Bool> { @plots.map(plot => plot == :awning) }
+
+table lot_for(plot: Plot) -> Lot {
+  :awning or :open => :paving
+  :building        => :building
+  :person          => :person(0)
+  :station         => :station
+}
+
+// The map without its clues: it has no signs, and 0 for each number.
+pub fn Draft.plan(self) -> District {
+  District { side: @side, lots: @plots.map(plot => lot_for(plot)), signs: [] }
+}
+
+// The number that someone on each cell would have. It's none where they'd be walled in.
+pub fn Draft.numbers(self) -> List<Int?> {
+  forecast = Forecast(@plan(), @awnings())
+  List.filled_by(@plots.size, cell => forecast.least_soaking(cell))
+}
+
+// The sign that a street has, or would have.
+pub fn Draft.sign_at(self, place: Int) -> Sign {
+  street = street_at(@side, place)
+  Sign { street, awnings: @plan().awnings_on(street, @awnings()) }
+}
+
+// What a player would be given. It's only for a draft in which nobody is walled in.
+pub fn Draft.district(self) -> District {
+  numbers = @numbers()
+  lots = List.filled_by(@plots.size, cell => match @plots[cell] {
+    :person => Lot.person(numbers[cell] else panic("someone is walled in"))
+    else => lot_for(@plots[cell])
+  })
+
+  places = List.filled_by(@signs.size, place => place).filter(place => @signs[place])
+  District { side: @side, lots, signs: places.map(place => @sign_at(place)) }
+}
