@@ -1,0 +1,55 @@
+// Judges whether a draft would be a fair puzzle.
+import ./district { District }
+import ./draft { Draft }
+import ./marks { Mark, blank_marks }
+import ./names { cell_name, person_name }
+import ./solver { Method, deduce_all }
+
+// A draft gets the first of these that applies. `unclear` has the cells to ring.
+pub type Fairness = no_person | walled_in(cell: Int) | no_awning | unclear(cells: List<Int>) | fair
+
+// What's wrong with a draft, as far as can be told without solving it.
+pub fn plain_fault(draft: Draft) -> Fairness? {
+  if not draft.plots.has(:person) { return :no_person }
+  for cell, number in draft.numbers() {
+    if draft.plots[cell] == :person and number is none { return :walled_in(cell) }
+  }
+
+  if draft.plots.has(:awning) { none } else { :no_awning }
+}
+
+export fn judge(draft: Draft) -> Fairness {
+  if plain_fault(draft) is some(fault) { return fault }
+
+  district = draft.district()
+  cells = undecided_cells(district, deduced_marks(district))
+  if cells.is_empty() { :fair } else { :unclear(cells) }
+}
+
+// The marks that a player would end with by following every nudge.
+fn deduced_marks(district: District) -> List<Mark> {
+  var marks = blank_marks(district)
+  deduce_all(district, edit marks, Method.all)
+  marks
+}
+
+fn undecided_cells(district: District, marks: [Mark]) -> List<Int> {
+  district.cells().filter(cell => district.lots[cell] == :paving and marks[cell] == :undecided)
+}
+
+pub fn Fairness.rings(self) -> List<Int> {
+  if self is :unclear(cells) { cells } else { [] }
+}
+
+pub fn Fairness.words(self, draft: Draft) -> Text {
+  match self {
+    :no_person => "Add a person."
+    :walled_in(cell) => {
+      plan = draft.plan()
+      "{person_name(plan, cell)} at {cell_name(plan, cell)} can't reach the station."
+    }
+    :no_awning => "Add an awning."
+    :unclear(cells) => "{cells.size.with_noun("cell", "cells")} can't be worked out."
+    :fair => "Fair: one solution, and no guessing."
+  }
+}
