@@ -113,3 +113,31 @@ pub fn Draft.district(self) -> District {
   places = List.filled_by(@signs.size, place => place).filter(place => @signs[place])
   District { side: @side, lots, signs: places.map(place => @sign_at(place)) }
 }
+
+// A clue that a draft could be given: a sign in one of its places, or a person on a cell.
+pub type Clue = sign(place: Int) | person(cell: Int)
+
+// Those that it has room for, in the order in which ties between them go.
+pub fn Draft.spare_clues(self) -> List<Clue> {
+  var clues = List<Clue>()
+  for place, is_there in @signs {
+    if not is_there { clues.push(:sign(place)) }
+  }
+
+  if @count(:person) == train_seats { return clues }
+  for cell, number in @numbers() {
+    if @plots[cell] == :open and number is not none { clues.push(:person(cell)) }
+  }
+
+  clues
+}
+
+pub fn Draft.with_clue(self, clue: Clue) -> Draft {
+  var draft = copy self
+  match clue {
+    :sign(place) => draft.signs[place] = true
+    :person(cell) => if not draft.paint(cell, :person) { panic("the train is full") }
+  }
+
+  draft
+}

@@ -1,7 +1,7 @@
 // Judges whether a draft would be a fair puzzle.
 import ./district { District }
-import ./draft { Draft }
-import ./marks { Mark, blank_marks }
+import ./draft { Clue, Draft }
+import ./marks { Mark, blank_marks, count_undecided }
 import ./names { cell_name, person_name }
 import ./solver { Method, deduce_all }
 
@@ -24,6 +24,28 @@ export fn judge(draft: Draft) -> Fairness {
   district = draft.district()
   cells = undecided_cells(district, deduced_marks(district))
   if cells.is_empty() { :fair } else { :unclear(cells) }
+}
+
+// The clue that leaves the fewest rings, or none if no clue leaves fewer than there are.
+export fn best_clue(draft: Draft) -> Clue? {
+  if plain_fault(draft) is not none { return none }
+
+  known = deduced_marks(draft.district())
+  var best: Clue? = none, fewest = count_undecided(draft.district(), known)
+  for clue in draft.spare_clues() {
+    left = count_left(draft.with_clue(clue).district(), known)
+    if left < fewest { (best, fewest) = (clue, left) }
+  }
+
+  best
+}
+
+// This is tried for up to 77 clues, so it takes two shortcuts. It goes on from the marks that were
+// known without the clue, and it leaves out routes, since relays decide every cell that those do.
+fn count_left(district: District, known: [Mark]) -> Int {
+  var marks: List<Mark> = copy known
+  deduce_all(district, edit marks, [:counting, :relays])
+  count_undecided(district, marks)
 }
 
 // The marks that a player would end with by following every nudge.
