@@ -47,3 +47,6 @@ pub fn random_draft(side: DraftSide, edit rng: Rng) -> Draft {
 
   draft
 }
+
+// One long way home.
+pub const snake = "P#...#SA/.#.#..#./.#..#.#./.##.#.#./.#..#.#./.#.#..#./.#.#.#../...#...#"
