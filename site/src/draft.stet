@@ -35,6 +35,27 @@ pub fn Draft.new(side: DraftSide = 5) -> Draft {
   Draft { side, plots, signs: List.filled(2 * side, false) }
 }
 
+// The draft of a district that has these awnings, or none if it couldn't be drawn.
+pub fn Draft.of(district: District, awnings: [Bool]) -> Draft? {
+  require awnings.size == district.lots.size
+
+  side = try DraftSide.of(district.side)
+  plots = List.filled_by(awnings.size, cell => plot_on(district.lots[cell], awnings[cell]))
+  if plots.count(plot => plot == :station) != 1 { return none }
+  if plots.count(plot => plot == :person) > train_seats { return none }
+
+  signs = List.filled_by(2 * side, place => district.signs.any(it => it.street == street_at(side, place)))
+  Draft { side, plots, signs }
+}
+
+table plot_on(lot: Lot, is_covered: Bool) -> Plot {
+  :paving    | true  => :awning
+  :paving    | false => :open
+  :building  | _     => :building
+  :person(_) | _     => :person
+  :station   | _     => :station
+}
+
 // The rows from the top come first, and then the columns from the left.
 pub fn street_at(side: Int, place: Int) -> Street {
   if place < side { :row(place) } else { :column(place - side) }

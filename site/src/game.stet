@@ -62,9 +62,9 @@ task load_level {
   @current.cancel_stroke()
   if @loaded_level == wanted { return }
 
-  from_worker = if wanted is :lesson(_) { none } else { await worker.run(() => wanted.puzzle()) }
+  from_worker = if wanted is :district(_, _) { await worker.run(() => wanted.puzzle()) } else { none }
 
-  // A lesson takes no time to make here. A district does, but that's better than having none.
+  // Only a generated district takes time to make here, and that's better than having none.
   puzzle = from_worker else wanted.puzzle()
   (@current, @loaded_level) = (Round(puzzle, progress.marks_for(wanted)), wanted)
   @hint = none

@@ -1,5 +1,8 @@
-// Everything that can be played: five lessons, and then numbered districts in each weather.
+// Everything that can be played: five lessons, numbered districts in each weather, and whatever
+// someone has made.
 import ./generator { Weather, generate }
+import ./homemade { homemade_puzzle }
+import ./link { link_to }
 import ./puzzle { Puzzle }
 import ./sketch { district_from }
 
@@ -37,17 +40,20 @@ const last_number = 999_999
 
 pub type LessonNumber = Int where 1 <= it <= lessons.size
 pub type DistrictNumber = Int where 1 <= it <= last_number
-pub type Level = lesson(LessonNumber) | district(Weather, DistrictNumber)
+pub type Level = lesson(LessonNumber) | district(Weather, DistrictNumber) | homemade(Puzzle)
 
 // The level's name in an address, and in what's saved.
 pub fn Level.slug(self) -> Text {
   match self {
     :lesson(number) => "lesson-{number}"
     :district(weather, number) => "{weather.name}-{number}"
+    :homemade(puzzle) => link_to(puzzle.district)
   }
 }
 
 pub fn Level.from_slug(slug: Str) -> Level? {
+  if homemade_puzzle(slug) is some(puzzle) { return :homemade(puzzle) }
+
   (kind, some(digits)) = slug.cut('-') else return none
   number = try digits.to_int()
   if kind == "lesson" { return :lesson(try LessonNumber.of(number)) }
@@ -58,14 +64,16 @@ pub fn Level.title(self) -> Text {
   match self {
     :lesson(number) => "Lesson {number}: {lessons[number - 1].title}"
     :district(weather, number) => "{weather.title} {number}"
+    :homemade(_) => "A homemade district"
   }
 }
 
-pub fn Level.next(self) -> Level {
+pub fn Level.next(self) -> Level? {
   match self {
     :lesson(number) if number < lessons.size => :lesson(number + 1)
     :lesson(_) => :district(:drizzle, 1)
     :district(weather, number) => :district(weather, number % last_number + 1)
+    :homemade(_) => none
   }
 }
 
@@ -74,6 +82,7 @@ pub fn Level.puzzle(self) -> Puzzle {
   district = match self {
     :lesson(number) => district_from(lessons[number - 1].sketch)
     :district(weather, number) => generate(weather, number)
+    :homemade(puzzle) => return puzzle
   }
 
   Puzzle.of(district) else panic("a level can't be solved by deduction")

@@ -4,7 +4,7 @@ import ./game
 
 pub view Rain() {
   live weather = match game.level {
-    :lesson(_) => "drizzle"
+    :lesson(_) | :homemade(_) => "drizzle"
     :district(it, _) => it.name
   }
 

@@ -6,9 +6,11 @@ pub view SolvedCard() {
     <h3>"Everyone makes the train!"</h3>
     <div class="tally">{tally()}</div>
     <div class="row">
-      <a class="button primary" href="?play={game.level.next().slug()}">
-        "Next puzzle"<Icon name={icons.arrow_right}/>
-      </a>
+      if game.level.next() is some(next) {
+        <a class="button primary" href="?play={next.slug()}">
+          "Next puzzle"<Icon name={icons.arrow_right}/>
+        </a>
+      }
       <button on.click={game.play_dash()}><Icon name={icons.footprints}/>"Run again"</button>
     </div>
   </section>
