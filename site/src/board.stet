@@ -1,48 +1,73 @@
-import ./cell_buttons { CellButtons }
+import ./cell_buttons { CellButton, CellButtons }
 import ./dash_clock
 import ./dash_layer { Runners, Tracks }
+import ./frame { Frame }
 import ./game
-import ./geometry { cell_size, far_margin, margin }
 import ./hint_layer { HintDrops, HintLayer }
-import ./map { Crowd, Initials, Signs, Stations, Tiles }
-import ./train { Train, train_height }
+import ./map { Crowd, Signs, Stations, Tiles }
+import ./marks { Mark }
+import ./names { cell_name, person_name }
 
 pub view Board() {
-  live span = game.district.side * cell_size
-  live width = margin + @span + far_margin
   live aboard = game.runners.filter(runner => runner.arrives() <= dash_clock.time)
 
-  <div class="board">
-    <svg
-      viewBox="{-margin} {-margin} {@width} {@width + train_height}"
-      role="group"
-      aria-label="Street signs"
-    >
-      <rect class="curb" x="-4" y="-4" width={@span + 8} height={@span + 8} rx="14"/>
-      <Initials side={game.district.side}/>
-      <Signs outlook={game.outlook}/>
-      <g class="tiles" class.dimmed={game.is_solved}><Tiles outlook={game.outlook}/></g>
-      <g transform="translate(0 {@span + far_margin})">
-        <Train track_length={@span} seats={game.district.people().size} passengers={@aboard}/>
-      </g>
-      if game.hint is none {
-        <Tracks district={game.district} runners={game.runners} time={dash_clock.time}/>
-      }
-      <HintLayer/>
-      <Stations district={game.district}/>
-      if game.is_solved {
-        <Runners district={game.district} runners={game.runners} time={dash_clock.time}/>
-      } else {
-        <Crowd outlook={game.outlook}/>
-      }
-      <HintDrops/>
-    </svg>
-    <CellButtons
-      class="over-cells"
-      style.width="{percent(@span, @width)}%"
-      style.margin="{percent(margin, @width)}%"
-    />
-  </div>
+  <Frame side={game.district.side} seats={game.district.people().size} passengers={@aboard}>
+    view controls() { <Controls/> }
+    <Signs outlook={game.outlook}/>
+    <g class="tiles" class.dimmed={game.is_solved}>
+      <Tiles district={game.district} marks={game.outlook.marks}/>
+    </g>
+    if game.hint is none {
+      <Tracks district={game.district} runners={game.runners} time={dash_clock.time}/>
+    }
+    <HintLayer/>
+    <Stations district={game.district}/>
+    if game.is_solved {
+      <Runners district={game.district} runners={game.runners} time={dash_clock.time}/>
+    } else {
+      <Crowd outlook={game.outlook}/>
+    }
+    <HintDrops/>
+  </Frame>
 }
 
-fn percent(part: Int, whole: Int) -> F64 { 100.0 * F64(part) / F64(whole) }
+view Controls() {
+  <CellButtons
+    side={game.district.side}
+    buttons={game.district.cells().map(cell => button_for(cell))}
+    on.press={game.press(value.cell, uses_other_brush: value.is_right_click)}
+    on.drag_to={game.drag_to(value)}
+    on.release={game.release()}
+    on.cancel={game.cancel_stroke()}
+    on.key={
+      game.set_mark(value.cell, mark_for(value.pressed.key) else return)
+      value.pressed.prevent_default()
+    }
+  />
+}
+
+table mark_for(key: Str) -> Mark? {
+  "a" or "A"              => :awning
+  "o" or "O"              => :open
+  "Backspace" or "Delete" => :undecided
+  else                    => none
+}
+
+fn button_for(cell: Int) -> CellButton {
+  CellButton {
+    label: "{cell_name(game.district, cell)}: {describe(cell)}",
+    is_markable: game.district.lots[cell] == :paving and not game.is_solved,
+  }
+}
+
+fn describe(cell: Int) -> Text {
+  match game.district.lots[cell] {
+    :paving => game.outlook.marks[cell].name
+    :building => "building"
+    :station => "station"
+    :person(number) => {
+      verdict = game.outlook.read_person(cell).verdict()
+      "{person_name(game.district, cell)}, number {number}, {verdict.name}"
+    }
+  }
+}

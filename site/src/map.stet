@@ -2,19 +2,20 @@
 import ./clues { Outlook, read_sign, remark_on_sign }
 import ./district { District, Street }
 import ./geometry { cell_size, far_margin, margin, middle_of, move_to }
+import ./marks { Mark }
 import ./names { street_initial, street_name }
 import ./person { Person }
 import ./scenery { Awning, Building, Cobbles, Ground, Puddle, Station }
 import ./stamp { Stamp }
 
-pub view Tiles(outlook: Outlook) {
-  for cell, lot in outlook.district.lots if lot != :station key cell {
-    <g class="tile" data-cell={cell} transform={move_to(outlook.district, cell)} aria-hidden="true">
+pub view Tiles(district: District, marks: [Mark]) {
+  for cell, lot in district.lots if lot != :station key cell {
+    <g class="tile" data-cell={cell} transform={move_to(district, cell)} aria-hidden="true">
       match lot {
         :building => <Building variety={cell}/>
         :station => {}
         :person(_) => <Ground class="spot"/>
-        :paving => match outlook.marks[cell] {
+        :paving => match marks[cell] {
           :undecided => <Cobbles/>
           :awning => <Awning/>
           :open => <Puddle/>

@@ -9,17 +9,7 @@ import ./solved_card { SolvedCard }
 import ./toolbar { Toolbar }
 
 pub view Panel() {
-  // A small window is scrolled down to read the panel. There the panel never shrinks, since that
-  // would slide the map under the player's finger.
-  var tallest = 0.0
-
-  task keep_height {
-    run while Window.matches_media("(max-width: 52rem), (max-height: 48rem)")
-
-    await page.watch_rect(".panel", box => @tallest = max(@tallest, box?.height else 0.0))
-  }
-
-  <section class="panel" style.min-height="{@tallest}px">
+  <SidePanel>
     <hgroup>
       <h2>{game.level.title()}</h2>
       <p class="standing" role="status">{standing()}</p>
@@ -34,7 +24,21 @@ pub view Panel() {
       </p>
       none => <Advice/>
     }
-  </section>
+  </SidePanel>
+}
+
+pub view SidePanel(children: view()) {
+  // A small window is scrolled down to read the panel. There the panel never shrinks, since that
+  // would slide the map under the player's finger.
+  var tallest = 0.0
+
+  task keep_height {
+    run while Window.matches_media("(max-width: 52rem), (max-height: 48rem)")
+
+    await page.watch_rect(".panel", box => @tallest = max(@tallest, box?.height else 0.0))
+  }
+
+  <section class="panel" style.min-height="{@tallest}px">children()</section>
 }
 
 fn standing() -> Text {
