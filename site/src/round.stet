@@ -122,7 +122,7 @@ pub fn Round.extend_stroke(edit self, to: Int) {
 }
 
 // A quick drag along a street skips cells, which are painted all the same.
-fn cells_passed(district: District, from: Int, to: Int) -> List<Int> {
+pub fn cells_passed(district: District, from: Int, to: Int) -> List<Int> {
   between = district.cells().filter(cell => min(from, to) <= cell <= max(from, to))
   if district.row(from) == district.row(to) { return between }
   if district.column(from) != district.column(to) { return [to] }
