@@ -4,6 +4,8 @@ import widgets/shortcuts
 import widgets/tooltips
 import ./board { Board }
 import ./commands
+import ./draft_board { DraftBoard }
+import ./draft_panel { DraftPanel }
 import ./game
 import ./help { Help }
 import ./panel { Panel }
@@ -16,15 +18,17 @@ const config = site.Config { base: "./", wasm: ["site/src/generator"] }
 
 view Page() {
   var keys = shortcuts.Listener()
+  live title = if game.is_making { "Make your own" } else { game.level.title() }
 
   fn press(pressed: KeyEvent) {
-    if game.is_ready and @keys.press(pressed, commands.all) is some(id) {
+    offered = if game.is_making { commands.while_making } else { commands.all }
+    if (game.is_ready or game.is_making) and @keys.press(pressed, offered) is some(id) {
       commands.run(id, pressed.repeat)
     }
   }
 
   <div class="page dark" on.keydown={press(event)}>
-    <title>"{game.level.title()} · The Driest Way Home"</title>
+    <title>"{@title} · The Driest Way Home"</title>
     <Rain/>
     <Header/>
     if game.is_link_unknown {
@@ -34,7 +38,10 @@ view Page() {
     }
     if progress.was_lost { <LostSaveNotice/> }
     <main>
-      if game.is_ready {
+      if game.is_making {
+        <DraftBoard/>
+        <DraftPanel/>
+      } else if game.is_ready {
         <Board key={game.level.slug()}/>
         <Panel/>
       } else {

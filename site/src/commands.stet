@@ -1,6 +1,7 @@
 // The keys that work anywhere on the page. Those for one cell are in cell_buttons.stet.
 import widgets/shortcuts { Command }
 import ./game
+import ./maker
 
 pub type Action = undo | redo | swap_brush | nudge | close_hint
 
@@ -12,10 +13,12 @@ pub const all: List<Command<Action>> = [
   Command { id: Action.close_hint, label: "Close the hint", keys: "escape" },
 ]
 
+pub const while_making = all.filter(command => command.id is :undo | :redo)
+
 pub fn run(chosen: Action, is_repeat: Bool) {
   match chosen {
-    :undo => game.undo()
-    :redo => game.redo()
+    :undo => if game.is_making { maker.undo() } else { game.undo() }
+    :redo => if game.is_making { maker.redo() } else { game.redo() }
     // A held key would give the whole puzzle away. Stet already presses a button only once.
     :nudge => if not is_repeat { game.nudge_further() }
     :close_hint => game.close_hint()

@@ -17,10 +17,12 @@ var resumed_level = progress.last_played()
 live linked_level = Level.from_slug(router.query("play") else "")
 pub live level = @linked_level else @resumed_level
 pub live is_link_unknown = router.query("play") is not none and @linked_level is none
+pub live is_making = router.query("make") is not none and router.query("play") is none
 
-// While a district is being made, `current` is still the round before, and the page hides it.
+// While a district is being generated or the draft is open, `current` is still the round before,
+// and the page hides it.
 var loaded_level: Level? = none
-pub live is_ready = @loaded_level == @level
+pub live is_ready = not @is_making and @loaded_level == @level
 
 pub var current = Round(Level.lesson(1).puzzle())
 pub var brush = Brush.awning
@@ -42,24 +44,31 @@ tested claim if @hint is some(:nudge(shown, _)) {
   nudge_for(@current.puzzle, @current.marks) == shown
 }
 
-// The notice of a lost save stays until the player changes level.
-var latest_level = @level
+// The notice of a lost save stays until the player changes level, or opens or leaves the draft.
+live shown_level: Level? = if @is_making { none } else { @level }
+var latest_level = @shown_level
 
 task dismiss_loss {
-  restart on @level
+  restart on @shown_level
 
-  if @level != @latest_level { progress.dismiss_loss() }
-  @latest_level = @level
+  if @shown_level != @latest_level { progress.dismiss_loss() }
+  @latest_level = @shown_level
 }
 
 task load_level {
-  restart on @level
+  restart on @shown_level
 
-  wanted = @level
   dash_clock.skip_to_end()
 
   // The map has gone, so nothing will hear a drag's pointer let go.
   @current.cancel_stroke()
+  wanted = @shown_level else {
+    // This replaces a save that can't be read, so that the next visit isn't told of it again.
+    if progress.was_lost { progress.note_visit(@level) }
+    @loaded_level = none
+    return
+  }
+
   if @loaded_level == wanted { return }
 
   from_worker = if wanted is :district(_, _) { await worker.run(() => wanted.puzzle()) } else { none }

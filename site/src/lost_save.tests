@@ -87,3 +87,17 @@ test "only the visit that finds the save is told, and another tab's moves don't 
   expect is_told(first) and not is_told(second)
   for tab in [first, second] { expect drawing(tab) == "p#p./A##./A.../##S#" }
 }
+
+test "a visit to the draft is told too, until a reload or a puzzle" {
+  tab = open_with("/?make", "nonsense", earlier: readable)
+  click_cells(tab, "A1")
+  expect is_told(tab)
+  if each(true, false) {
+    tab.reload()
+  } else {
+    tab.click("Puzzles")
+    tab.click("Lesson 1: Not a drop")
+  }
+
+  expect not is_told(tab) and ticks(tab).is_empty()
+}

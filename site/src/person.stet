@@ -1,13 +1,13 @@
 import ./clues { Verdict }
 import ./stamp { Stamp }
 
-// Someone in a drop-shaped raincoat, with a number on it.
-pub view Person(number: Int, variety: Int, verdict: Verdict = :possible) {
+// Someone in a drop-shaped raincoat, with a number on it. In a draft, they may have none.
+pub view Person(number: Int?, variety: Int, verdict: Verdict = :possible) {
   <g class="person" data-verdict={verdict.name}>
     <path class="legs" d="M-9 32v11h-5M9 32v11h5"/>
     <path class="coat" d="M0-26C12-14 28-2 28 14C28 29 15 36 0 36S-28 29-28 14C-28-2-12-14 0-26z"/>
     <g transform="translate(0 -25)"><Head variety={variety}/></g>
-    <Numeral number={number} y="13"/>
+    if number is some(shown) { <Numeral number={shown} y="13"/> } else { <text y="13">"?"</text> }
     <Stamp verdict={verdict} x={32} y={-31}/>
   </g>
 }

@@ -15,6 +15,8 @@ a {
   text-decoration: none;
 }
 
+.make { display: flex; justify-content: center; gap: .5rem }
+
 a:hover { filter: brightness(1.2) }
 a[aria-current] { box-shadow: 0 0 0 2px var(--card), 0 0 0 4px var(--water) }
 

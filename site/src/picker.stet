@@ -10,6 +10,9 @@ const per_row = 10
 
 pub view Picker(on.close) {
   <Modal title="Puzzles" on.close={on.close()}>
+    <a class="make" href="?make" aria-current={if game.is_making { "page" }} on.click={on.close()}>
+      <Icon name={icons.paintbrush}/>"Make your own"
+    </a>
     <section>
       <h3><Icon name={icons.umbrella}/>"Lessons"<small>"Start here"</small></h3>
       <div class="levels">
@@ -49,7 +52,7 @@ view LevelLink(level: Level, number: Int, on.pick) {
     href="?play={level.slug()}"
     class.solved={@is_solved}
     aria-label={if @is_solved { "{level.title()}, solved" } else { level.title() }}
-    aria-current={if level == game.level { "page" }}
+    aria-current={if level == game.level and not game.is_making { "page" }}
     on.click={on.pick()}
   >
     {number}
