@@ -8,16 +8,23 @@ import ./map { Stations, Tiles }
 import ./marks { Mark }
 import ./names { cell_name, person_name }
 import ./person { Person }
+import ./sign_places { SignButtons, SignPlaces }
 
 pub view DraftBoard() {
   live marks = maker.draft.plots.map(plot => if plot == :awning { Mark.awning } else { Mark.open })
 
   // The train has a window even before there's anyone to sit at it.
-  <Frame side={maker.draft.side} seats={max(maker.draft.count(:person), 1)} passengers={[]}>
+  <Frame
+    side={maker.draft.side}
+    seats={max(maker.draft.count(:person), 1)}
+    passengers={[]}
+    aria-hidden="true"
+  >
     view controls() { <Controls key={maker.draft.side}/> }
+    <SignPlaces/>
     <Tiles district={maker.plan} marks={@marks}/>
     <Stations district={maker.plan}/>
-    <g class="crowd" aria-hidden="true">
+    <g class="crowd">
       for cell in maker.plan.people() {
         <g data-cell={cell} transform={move_to(maker.plan, cell)}>
           <Person number={maker.numbers[cell]} variety={cell}/>
@@ -28,6 +35,8 @@ pub view DraftBoard() {
 }
 
 view Controls() {
+  <SignButtons axis={:row}/>
+  <SignButtons axis={:column}/>
   <CellButtons
     side={maker.draft.side}
     buttons={maker.plan.cells().map(cell => button_for(cell))}

@@ -37,6 +37,8 @@ pub fn release() { @easel.end_stroke() }
 
 pub fn cancel_stroke() { change(it => it.cancel_stroke()) }
 
+pub fn toggle_sign(place: Int) { change(it => it.toggle_sign(place)) }
+
 pub fn resize(side: DraftSide) { change(it => it.resize(side)) }
 
 pub fn start_over() { change(it => it.start_over()) }

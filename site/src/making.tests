@@ -1,5 +1,7 @@
 // Helpers for the tests of the page at ?make.
 import test_tabs { BrowserTab, css }
+import ./draft { street_at }
+import ./names { street_initial }
 import ./playing { drawing }
 
 // The draft that's drawn, as the ticket writes one.
@@ -26,3 +28,26 @@ pub fn draw(tab: BrowserTab, wanted: Str) {
 pub fn numbers(tab: BrowserTab) -> Text { tab.texts(css(".crowd text")).join(" ") }
 
 pub fn remark(tab: BrowserTab) -> Text { tab.texts(css(".remark")).join("") }
+
+// The streets' initials, in the order of their signs' places.
+fn initials(tab: BrowserTab) -> List<Text> {
+  side = tab.count(css(".initial")) / 2
+  List.filled_by(2 * side, place => street_initial(street_at(side, place)))
+}
+
+// Clicks the places of signs such as "4 B C".
+pub fn click_signs(tab: BrowserTab, streets: Str) {
+  for street in streets.split(' ') {
+    tab.click(css("#sign-{initials(tab).find(street) else panic("no such street")}"))
+  }
+}
+
+// The signs that are drawn, as in "4=1 B=2".
+pub fn signs(tab: BrowserTab) -> Text {
+  var drawn = List<Text>()
+  for place, initial in initials(tab) {
+    for count in tab.texts(css("[data-place='{place}'] .count")) { drawn.push("{initial}={count}") }
+  }
+
+  drawn.join(" ")
+}
