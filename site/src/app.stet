@@ -8,6 +8,7 @@ import ./draft_board { DraftBoard }
 import ./draft_panel { DraftPanel }
 import ./game
 import ./help { Help }
+import ./maker
 import ./panel { Panel }
 import ./picker { Picker }
 import ./progress
@@ -36,7 +37,12 @@ view Page() {
         "That link doesn't name a puzzle, so here's another."
       </p>
     }
-    if progress.was_lost { <LostSaveNotice/> }
+    if progress.was_lost {
+      <LostSaveNotice>"Your saved progress couldn't be read, so every puzzle starts afresh."</LostSaveNotice>
+    }
+    if game.is_making and maker.was_lost {
+      <LostSaveNotice>"The draft that you had saved couldn't be read."</LostSaveNotice>
+    }
     <main>
       if game.is_making {
         <DraftBoard/>
@@ -54,7 +60,7 @@ view Page() {
   </div>
 }
 
-view LostSaveNotice() {
+view LostSaveNotice(children: view()) {
   // A screen reader may pass over an alert that comes with the page, so it's soon drawn again.
   var has_settled = false
 
@@ -63,9 +69,7 @@ view LostSaveNotice() {
     @has_settled = true
   }
 
-  <p class="alert warning" role="alert" key={@has_settled}>
-    "Your saved progress couldn't be read, so every puzzle starts afresh."
-  </p>
+  <p class="alert warning" role="alert" key={@has_settled}>children()</p>
 }
 
 view Header() {

@@ -1,9 +1,17 @@
 // The draft that's being made. Other files can read it, and change it only by the functions here.
+import storage
 import ./draft { Draft, DraftSide, Plot, train_seats }
 import ./easel { Easel }
 import ./game
 
-pub var easel = Easel(Draft())
+// It's kept apart from the marks, so that neither damage nor a race between tabs can cost both.
+live saved = storage.slot<Draft?>("driest-way-home-draft", none, area: :unsent)
+live saved_draft = @saved.value else Draft()
+
+// Whether to tell the maker that their draft couldn't be read.
+pub var was_lost = @saved.is_unreadable
+
+pub var easel = Easel(@saved_draft)
 pub var brush = Plot.awning
 
 // What the page has to say about the latest press. It lasts until the next.
@@ -13,11 +21,29 @@ pub live draft = @easel.draft
 pub live plan = @draft.plan()
 pub live numbers = @draft.numbers()
 
-// The map has gone, so nothing will hear a drag's pointer let go.
-task leave {
+var is_open = false
+
+task open_or_leave {
   restart on game.is_making
 
-  if not game.is_making { cancel_stroke() }
+  // This replaces a draft that can't be read, so that the next visit isn't told of it again.
+  if game.is_making and @was_lost { @saved.set(@draft) }
+
+  if @is_open and not game.is_making {
+    @was_lost = false
+
+    // The map has gone, so nothing will hear a drag's pointer let go.
+    cancel_stroke()
+  }
+
+  @is_open = game.is_making
+}
+
+// Another tab's draft replaces this one, along with its history, so that Undo can't erase its work.
+task follow_other_tabs {
+  restart on @saved_draft
+
+  if @saved_draft != @draft { (@easel, @remark) = (Easel(@saved_draft), "") }
 }
 
 pub fn choose_brush(chosen: Plot) { @brush = chosen }
@@ -33,7 +59,10 @@ pub fn drag_to(cell: Int) {
 
 fn refuse_person() { @remark = "The train seats {train_seats}." }
 
-pub fn release() { @easel.end_stroke() }
+pub fn release() {
+  @easel.end_stroke()
+  save()
+}
 
 pub fn cancel_stroke() { change(it => it.cancel_stroke()) }
 
@@ -51,4 +80,9 @@ pub fn redo() { change(it => it.redo()) }
 fn change(make_change: fn(edit Easel)) {
   @remark = ""
   make_change(edit @easel)
+  save()
+}
+
+fn save() {
+  if @draft != @saved_draft { @saved.set(@draft) }
 }
