@@ -14,8 +14,8 @@ import ./picker { Picker }
 import ./progress
 import ./rain { Rain }
 
-// The generator is several times faster as Wasm than as JavaScript.
-const config = site.Config { base: "./", wasm: ["site/src/generator"] }
+// The generator and the solver are several times faster as Wasm than as JavaScript.
+const config = site.Config { base: "./", wasm: ["site/src/generator", "site/src/solver"] }
 
 view Page() {
   var keys = shortcuts.Listener()

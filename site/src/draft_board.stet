@@ -24,6 +24,12 @@ pub view DraftBoard() {
     <SignPlaces/>
     <Tiles district={maker.plan} marks={@marks}/>
     <Stations district={maker.plan}/>
+    for cell in maker.rings {
+      <g class="unclear" data-cell={cell} transform={move_to(maker.plan, cell)}>
+        <circle class="casing" r="33"/>
+        <circle class="ring" r="33"/>
+      </g>
+    }
     <g class="crowd">
       for cell in maker.plan.people() {
         <g data-cell={cell} transform={move_to(maker.plan, cell)}>
@@ -70,6 +76,7 @@ fn button_for(cell: Int) -> CellButton {
 
 fn describe(cell: Int) -> Text {
   plot = maker.draft.plots[cell]
+  if maker.rings.has(cell) { return "{plot.name}, can't be worked out" }
   if plot != :person { return plot.name }
 
   name = person_name(maker.plan, cell)

@@ -25,9 +25,10 @@ test "each brush paints, and a right click opens" {
   }
 
   expect picture(tab) == "A.#PS/...../...../...../....."
-  labels = ["A1: awning", "B1: open", "C1: building", "D1: Ada, number 0", "E1: station"]
+  labels = ["C1: building", "D1: Ada, number 0", "E1: station"]
   expect labels.all(label => tab.is_visible(label))
   tab.right_click(cell("D1"))
+  expect tab.is_visible("A1: awning") and tab.is_visible("B1: open")
   expect picture(tab) == "A.#.S/...../...../...../....."
 }
 
@@ -41,7 +42,7 @@ test "a draft can be painted by keys alone" {
 
   expect picture(tab) == "#AP../..S../...../...../....."
   tab.press("ctrl+shift+z")
-  expect tab.is_focused("A3: awning")
+  expect tab.is_focused("A3: awning, can't be worked out")
 }
 
 test "a finger paints a street as one change, and a touch that's canceled leaves nothing" {

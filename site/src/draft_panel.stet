@@ -1,5 +1,7 @@
 // What's beside the draft: its verdict, the tools and its link.
+import icons { Icon }
 import ./draft { Plot }
+import ./fairness { Fairness }
 import ./maker
 import ./panel { SidePanel }
 import ./person { Person }
@@ -9,6 +11,7 @@ import ./toolbar { BrushButton, HistoryButtons }
 pub view DraftPanel() {
   <SidePanel>
     <h2>"Make your own"</h2>
+    <Verdict/>
     <p class="remark" role="status">{maker.remark}</p>
     <div class="brushes" role="group" aria-label="Brush">
       <PlotBrush plot={:awning} label="Awning"><Awning/></PlotBrush>
@@ -35,6 +38,23 @@ pub view DraftPanel() {
       />
     </div>
   </SidePanel>
+}
+
+view Verdict() {
+  <p
+    class="verdict"
+    class.fair={maker.fairness == Fairness.fair}
+    class.pending={maker.fairness is none}
+    role="status"
+  >
+    match maker.fairness {
+      none => <span class="spinner"></span>
+      some(:fair) => <Icon name={icons.circle_check}/>
+      some(:unclear(_)) => <Icon class="ring" name={icons.circle}/>
+      else => <Icon name={icons.pencil}/>
+    }
+    <span class="words">{maker.fairness?.words(maker.draft) else "Checking…"}</span>
+  </p>
 }
 
 view PlotBrush(plot: Plot, label: Str, children: view()) {

@@ -3,7 +3,7 @@ import ./district { District }
 import ./draft { Clue, Draft }
 import ./marks { Mark, blank_marks, count_undecided }
 import ./names { cell_name, person_name }
-import ./solver { Method, deduce_all }
+import ./solver { Method, deduced_from }
 
 // A draft gets the first of these that applies. `unclear` has the cells to ring.
 pub type Fairness = no_person | walled_in(cell: Int) | no_awning | unclear(cells: List<Int>) | fair
@@ -18,7 +18,7 @@ pub fn plain_fault(draft: Draft) -> Fairness? {
   if draft.plots.has(:awning) { none } else { :no_awning }
 }
 
-export fn judge(draft: Draft) -> Fairness {
+pub fn judge(draft: Draft) -> Fairness {
   if plain_fault(draft) is some(fault) { return fault }
 
   district = draft.district()
@@ -27,7 +27,7 @@ export fn judge(draft: Draft) -> Fairness {
 }
 
 // The clue that leaves the fewest rings, or none if no clue leaves fewer than there are.
-export fn best_clue(draft: Draft) -> Clue? {
+pub fn best_clue(draft: Draft) -> Clue? {
   if plain_fault(draft) is not none { return none }
 
   known = deduced_marks(draft.district())
@@ -43,16 +43,12 @@ export fn best_clue(draft: Draft) -> Clue? {
 // This is tried for up to 77 clues, so it takes two shortcuts. It goes on from the marks that were
 // known without the clue, and it leaves out routes, since relays decide every cell that those do.
 fn count_left(district: District, known: [Mark]) -> Int {
-  var marks: List<Mark> = copy known
-  deduce_all(district, edit marks, [:counting, :relays])
-  count_undecided(district, marks)
+  count_undecided(district, deduced_from(district, known, [:counting, :relays]))
 }
 
 // The marks that a player would end with by following every nudge.
 fn deduced_marks(district: District) -> List<Mark> {
-  var marks = blank_marks(district)
-  deduce_all(district, edit marks, Method.all)
-  marks
+  deduced_from(district, blank_marks(district), Method.all)
 }
 
 fn undecided_cells(district: District, marks: [Mark]) -> List<Int> {
@@ -74,4 +70,17 @@ pub fn Fairness.words(self, draft: Draft) -> Text {
     :unclear(cells) => "{cells.size.with_noun("cell", "cells")} can't be worked out."
     :fair => "Fair: one solution, and no guessing."
   }
+}
+
+// A verdict that took a while to reach, and so may be out of date.
+pub type Judgment { draft: Draft, fairness: Fairness }
+  claim @fairness == judge(@draft)
+
+pub fn Judgment.new(draft: Draft) -> Judgment { Judgment { draft, fairness: judge(draft) } }
+
+// It's never passed off as the verdict on another draft.
+pub fn Judgment.of(self, draft: Draft) -> Fairness? {
+  claim result == if draft == @draft { some(judge(draft)) } else { none }
+
+  if draft == @draft { @fairness } else { none }
 }

@@ -1,7 +1,9 @@
 // The draft that's being made. Other files can read it, and change it only by the functions here.
 import storage
+import worker
 import ./draft { Draft, DraftSide, Plot, train_seats }
 import ./easel { Easel }
+import ./fairness { Fairness, Judgment, judge, plain_fault }
 import ./game
 
 // It's kept apart from the marks, so that neither damage nor a race between tabs can cost both.
@@ -20,6 +22,28 @@ pub var remark = ""
 pub live draft = @easel.draft
 pub live plan = @draft.plan()
 pub live numbers = @draft.numbers()
+
+// A small draft is judged well within a frame. A large one would make painting stutter, so it goes
+// to a worker, and until that answers it has no verdict.
+live is_small = @draft.side <= 6
+var judgment: Judgment? = none
+
+pub live fairness: Fairness? = if @is_small {
+  judge(@draft)
+} else {
+  @judgment?.of(@draft) else plain_fault(@draft)
+}
+
+pub live rings = @fairness?.rings() else []
+
+task judge_in_worker {
+  run while game.is_making and @fairness is none
+  restart on @draft
+
+  drawn = @draft
+  from_worker = await worker.run(() => Judgment(drawn))
+  @judgment = from_worker else Judgment(drawn)
+}
 
 var is_open = false
 

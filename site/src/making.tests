@@ -1,7 +1,7 @@
 // Helpers for the tests of the page at ?make.
-import test_tabs { BrowserTab, css }
-import ./draft { street_at }
-import ./names { street_initial }
+import test_tabs { BrowserTab, becomes_true, css }
+import ./draft { Draft, street_at }
+import ./names { cell_name, street_initial }
 import ./playing { drawing }
 
 // The draft that's drawn, as the ticket writes one.
@@ -50,4 +50,19 @@ pub fn signs(tab: BrowserTab) -> Text {
   }
 
   drawn.join(" ")
+}
+
+// This waits for a large draft to be judged.
+pub fn verdict(tab: BrowserTab) -> Text {
+  expect becomes_true(30s, () => not tab.is_visible("Checking…"))
+  tab.texts(css(".verdict[role=status]")).join("")
+}
+
+// The cells that are ringed. They have to be the ones whose spoken labels say so.
+pub fn rings(tab: BrowserTab) -> Text {
+  plan = Draft(tab.count(css(".initial")) / 2).plan()
+  ringed = plan.cells().filter(at => tab.count(css("[data-cell='{at}'] .ring")) == 1)
+  expect tab.count(css(".cells [aria-label$='be worked out']")) == ringed.size
+  expect ringed.all(at => tab.name_of(css("#cell-{at}")).ends_with(", can't be worked out"))
+  ringed.map(at => cell_name(plan, at)).join(" ")
 }

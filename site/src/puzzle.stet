@@ -1,7 +1,7 @@
 import ./clues { is_solution, is_solved }
 import ./district { District }
 import ./marks { Mark, blank_marks, can_become, fewest_awnings, is_undecided, most_awnings }
-import ./solver { Method, deduce_all, nothing_follows }
+import ./solver { Method, deduced_from, nothing_follows }
 
 // A district that has exactly one solution. The page only ever plays one of these.
 pub type Puzzle { pub readonly district: District, pub readonly answer: List<Bool> }
@@ -20,8 +20,7 @@ pub type Puzzle { pub readonly district: District, pub readonly answer: List<Boo
 pub fn Puzzle.of(district: District) -> Puzzle? {
   claim if result is some(puzzle) { puzzle.district == district }
 
-  var marks = blank_marks(district)
-  deduce_all(district, edit marks, Method.all)
+  marks = deduced_from(district, blank_marks(district), Method.all)
   answer = fewest_awnings(district, marks)
   if answer != most_awnings(district, marks) or not is_solved(district, marks) { return none }
   Puzzle { district, answer }

@@ -109,6 +109,15 @@ pub fn next_deduction(district: District, marks: [Mark]) -> Deduction? {
   none
 }
 
+// The marks that follow from `known`. The page runs this as Wasm, which can't edit its marks.
+export fn deduced_from(district: District, known: [Mark], methods: [Method]) -> List<Mark> {
+  require known.size == district.lots.size
+
+  var marks: List<Mark> = copy known
+  deduce_all(district, edit marks, methods)
+  marks
+}
+
 // Decides every cell that these methods can.
 pub fn deduce_all(district: District, edit marks: List<Mark>, methods: [Method]) {
   require marks.size == district.lots.size
