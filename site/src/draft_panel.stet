@@ -12,7 +12,13 @@ pub view DraftPanel() {
   <SidePanel>
     <h2>"Make your own"</h2>
     <Verdict/>
-    <p class="remark" role="status">{maker.remark}</p>
+    <p class="remark" role="status">
+      if maker.add_clue.running {
+        "Looking for a clue…"
+      } else {
+        <span key={maker.presses}>{maker.remark}</span>
+      }
+    </p>
     <div class="brushes" role="group" aria-label="Brush">
       <PlotBrush plot={:awning} label="Awning"><Awning/></PlotBrush>
       <PlotBrush plot={:open} label="Open"><Puddle/></PlotBrush>
@@ -28,6 +34,9 @@ pub view DraftPanel() {
       }
     </div>
     <div class="row">
+      <button disabled={maker.rings.is_empty()} on.click={maker.add_clue()}>
+        <Icon name={icons.lightbulb}/>"Add a clue"
+      </button>
       <HistoryButtons
         can_undo={maker.easel.can_undo()}
         can_redo={maker.easel.can_redo()}

@@ -1,10 +1,11 @@
 // The draft that's being made. Other files can read it, and change it only by the functions here.
 import storage
 import worker
-import ./draft { Draft, DraftSide, Plot, train_seats }
+import ./draft { Clue, Draft, DraftSide, Plot, train_seats }
 import ./easel { Easel }
-import ./fairness { Fairness, Judgment, judge, plain_fault }
+import ./fairness { Fairness, Judgment, best_clue, judge, plain_fault }
 import ./game
+import ./names { cell_name, street_name }
 
 // It's kept apart from the marks, so that neither damage nor a race between tabs can cost both.
 live saved = storage.slot<Draft?>("driest-way-home-draft", none, area: :unsent)
@@ -16,8 +17,10 @@ pub var was_lost = @saved.is_unreadable
 pub var easel = Easel(@saved_draft)
 pub var brush = Plot.awning
 
-// What the page has to say about the latest press. It lasts until the next.
+// What the page has to say about the latest press. It lasts until the next. Presses are counted, so
+// that a screen reader says the same words again.
 pub var remark = ""
+pub var presses = 0
 
 pub live draft = @easel.draft
 pub live plan = @draft.plan()
@@ -67,13 +70,13 @@ task open_or_leave {
 task follow_other_tabs {
   restart on @saved_draft
 
-  if @saved_draft != @draft { (@easel, @remark) = (Easel(@saved_draft), "") }
+  if @saved_draft != @draft { change(it => it = Easel(@saved_draft)) }
 }
 
 pub fn choose_brush(chosen: Plot) { @brush = chosen }
 
 pub fn press(cell: Int, plot: Plot) {
-  @remark = ""
+  move_on()
   if not @easel.begin_stroke(cell, plot) { refuse_person() }
 }
 
@@ -100,9 +103,49 @@ pub fn undo() { change(it => it.undo()) }
 
 pub fn redo() { change(it => it.redo()) }
 
-// Every change but painting comes through here.
-fn change(make_change: fn(edit Easel)) {
+pub action add_clue() {
+  queue if running
+
+  if @fairness is not some(:unclear(_)) { return }
+  drawn = @draft
+  from_worker = if @is_small { none } else { await worker.run(() => search(drawn)) }
+  if @draft != drawn { return }
+
+  (found, judged) = from_worker else search(drawn)
+  @presses += 1
+  clue = found else {
+    @remark = "No one clue helps."
+    return
+  }
+
+  @easel.swap_in(drawn.with_clue(clue))
+  (@judgment, @remark) = (judged, "Added {describe(clue)}.")
+  save()
+}
+
+// The new draft is judged too, so that the button stays on, and keeps the focus, for another press.
+fn search(drawn: Draft) -> (Clue?, Judgment?) {
+  clue = best_clue(drawn)
+  (clue, clue.map(it => Judgment(drawn.with_clue(it))))
+}
+
+fn describe(clue: Clue) -> Text {
+  match clue {
+    :sign(place) => "a sign on {street_name(@draft.sign_at(place).street)}"
+    :person(cell) => "a person on {cell_name(@plan, cell)}"
+  }
+}
+
+// Whatever was said or begun for the press before is over.
+fn move_on() {
+  add_clue.stop()
   @remark = ""
+  @presses += 1
+}
+
+// Every change but painting and a clue comes through here.
+fn change(make_change: fn(edit Easel)) {
+  move_on()
   make_change(edit @easel)
   save()
 }

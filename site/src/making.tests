@@ -27,7 +27,11 @@ pub fn draw(tab: BrowserTab, wanted: Str) {
 // The people's numbers, in reading order.
 pub fn numbers(tab: BrowserTab) -> Text { tab.texts(css(".crowd text")).join(" ") }
 
-pub fn remark(tab: BrowserTab) -> Text { tab.texts(css(".remark")).join("") }
+// This waits for any search for a clue.
+pub fn remark(tab: BrowserTab) -> Text {
+  expect becomes_true(30s, () => not tab.is_visible("Looking for a clue…"))
+  tab.texts(css(".remark[role=status]")).join("")
+}
 
 // The streets' initials, in the order of their signs' places.
 fn initials(tab: BrowserTab) -> List<Text> {
