@@ -1,37 +1,22 @@
 // What's beside the draft: its verdict, the tools and its link.
 import icons { Icon }
 import ./draft { Plot }
-import ./fairness { Fairness }
 import ./maker
 import ./panel { SidePanel }
 import ./person { Person }
-import ./scenery { Awning, Building, Puddle, Station }
+import ./scenery { Awning, Building, Cobbles, Puddle, Station }
 import ./toolbar { BrushButton, HistoryButtons }
 
 pub view DraftPanel() {
   <SidePanel>
     <h2>"Make your own"</h2>
     <Verdict/>
-    <p class="remark" role="status">
-      if maker.add_clue.running {
-        "Looking for a clue…"
-      } else {
-        <span key={maker.presses}>{maker.remark}</span>
-      }
-    </p>
     <div class="brushes" role="group" aria-label="Brush">
       <PlotBrush plot={:awning} label="Awning"><Awning/></PlotBrush>
       <PlotBrush plot={:open} label="Open"><Puddle/></PlotBrush>
-      <PlotBrush plot={:building} label="Building"><Building variety={1}/></PlotBrush>
-      <PlotBrush plot={:person} label="Person"><Person number={2} variety={0}/></PlotBrush>
+      <PlotBrush plot={:building} label="Building"><Cobbles/><Building variety={0}/></PlotBrush>
+      <PlotBrush plot={:person} label="Person"><Puddle/><Person number={2} variety={0}/></PlotBrush>
       <PlotBrush plot={:station} label="Station"><Station/></PlotBrush>
-    </div>
-    <div class="sizes segmented" role="group" aria-label="Size">
-      for side in 4..=8 {
-        <button aria-pressed={maker.draft.side == side} on.click={maker.resize(side)}>
-          "{side} × {side}"
-        </button>
-      }
     </div>
     <div class="row">
       <button disabled={maker.rings.is_empty()} on.click={maker.add_clue()}>
@@ -46,24 +31,53 @@ pub view DraftPanel() {
         on.start_over={maker.start_over()}
       />
     </div>
+    <Sharing/>
+    <div class="sizes segmented" role="group" aria-label="Size">
+      for side in 4..=8 {
+        <button aria-pressed={maker.draft.side == side} on.click={maker.resize(side)}>
+          "{side} × {side}"
+        </button>
+      }
+    </div>
   </SidePanel>
 }
 
+// This and the next keep one height whatever they say, so that no verdict slides the map.
 view Verdict() {
-  <p
-    class="verdict"
-    class.fair={maker.fairness == Fairness.fair}
-    class.pending={maker.fairness is none}
-    role="status"
-  >
+  <div class="report" class.fair={maker.link is not none} class.pending={maker.fairness is none}>
     match maker.fairness {
       none => <span class="spinner"></span>
       some(:fair) => <Icon name={icons.circle_check}/>
-      some(:unclear(_)) => <Icon class="ring" name={icons.circle}/>
+      some(:unclear(_)) => <Icon class="ringed" name={icons.circle}/>
       else => <Icon name={icons.pencil}/>
     }
-    <span class="words">{maker.fairness?.words(maker.draft) else "Checking…"}</span>
-  </p>
+    <div>
+      <p class="verdict" role="status">{maker.fairness?.words(maker.draft) else "Checking…"}</p>
+      <p class="remark" role="status">
+        if maker.add_clue.running {
+          "Looking for a clue…"
+        } else {
+          <span key={maker.presses}>{maker.remark}</span>
+        }
+      </p>
+    </div>
+  </div>
+}
+
+view Sharing() {
+  <div class="sharing">
+    <button class="primary" disabled={maker.link is none} on.click={maker.play()}>
+      <Icon name={icons.play}/>"Play it"
+    </button>
+    <button disabled={maker.link is none} on.click={maker.copy_link()}>
+      <Icon name={icons.link}/>"Copy link"
+    </button>
+    if maker.address is some(address) {
+      <input class="address" readonly aria-label="Link" value={address}/>
+    } else {
+      <p class="address">"A fair district gets a link to share."</p>
+    }
+  </div>
 }
 
 view PlotBrush(plot: Plot, label: Str, children: view()) {

@@ -1,10 +1,13 @@
 // The draft that's being made. Other files can read it, and change it only by the functions here.
+import browser { window }
+import router
 import storage
 import worker
 import ./draft { Clue, Draft, DraftSide, Plot, train_seats }
 import ./easel { Easel }
 import ./fairness { Fairness, Judgment, best_clue, judge, plain_fault }
 import ./game
+import ./link { link_to }
 import ./names { cell_name, street_name }
 
 // It's kept apart from the marks, so that neither damage nor a race between tabs can cost both.
@@ -38,6 +41,11 @@ pub live fairness: Fairness? = if @is_small {
 }
 
 pub live rings = @fairness?.rings() else []
+
+// Only a fair draft has a link. This is what follows `?play=`, and then the whole address.
+pub live link: Text? = if @fairness == Fairness.fair { link_to(@draft.district()) } else { none }
+var origin = window.origin
+pub live address = @link.map(it => "{@origin}{router.url.cut('?').0}?play={it}")
 
 task judge_in_worker {
   run while game.is_making and @fairness is none
@@ -103,6 +111,19 @@ pub fn undo() { change(it => it.undo()) }
 
 pub fn redo() { change(it => it.redo()) }
 
+pub fn play() {
+  if @link is some(link) { router.push("?play={link}") }
+}
+
+pub action copy_link() {
+  restart if running
+
+  wanted = @address else return
+  is_copied = await Clipboard.write(wanted)
+  @remark = if is_copied { "Link copied." } else { "This browser wouldn't copy it." }
+  @presses += 1
+}
+
 pub action add_clue() {
   queue if running
 
@@ -139,6 +160,7 @@ fn describe(clue: Clue) -> Text {
 // Whatever was said or begun for the press before is over.
 fn move_on() {
   add_clue.stop()
+  copy_link.stop()
   @remark = ""
   @presses += 1
 }

@@ -70,3 +70,10 @@ pub fn rings(tab: BrowserTab) -> Text {
   expect ringed.all(at => tab.name_of(css("#cell-{at}")).ends_with(", can't be worked out"))
   ringed.map(at => cell_name(plan, at)).join(" ")
 }
+
+// What follows `?play=` in the link that shows. There's one just when the buttons for it are on.
+pub fn link(tab: BrowserTab) -> Text? {
+  is_shown = tab.count(css("input[aria-label=Link]")) == 1
+  expect tab.is_enabled("Play it") == is_shown and tab.is_enabled("Copy link") == is_shown
+  if is_shown { tab.value("Link").cut_text("/?play=").1 } else { none }
+}

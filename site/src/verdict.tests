@@ -2,23 +2,23 @@ import random
 import test_tabs { BrowserTab, css, open_tab }
 import ./drafts { draft_from, names_of }
 import ./fairness { judge }
-import ./making { click_signs, draw, numbers, picture, rings, verdict }
+import ./making { click_signs, draw, link, numbers, picture, rings, verdict }
 import ./playing { cell, click_cells }
 
 with test_tabs
 
 test "a new draft is told what it lacks" {
   tab = open_tab("/?make")
-  expect tab.is_visible("A5: station") and verdict(tab) == "Add a person."
+  expect tab.is_visible("A5: station") and verdict(tab) == "Add a person." and link(tab) is none
   tab.click("Person")
   click_cells(tab, "A1")
-  expect numbers(tab) == "3" and verdict(tab) == "Add an awning."
+  expect numbers(tab) == "3" and verdict(tab) == "Add an awning." and link(tab) is none
   tab.click("Building")
   click_cells(tab, "A2")
   expect numbers(tab) == "5"
   click_cells(tab, "B1")
   expect numbers(tab) == "?" and verdict(tab) == "Ada at A1 can't reach the station."
-  expect tab.is_visible("A1: Ada, walled in")
+  expect tab.is_visible("A1: Ada, walled in") and link(tab) is none
   tab.click("Undo")
   click_cells(tab, "A5")
   expect numbers(tab) == "5" and picture(tab) == "P..../#..../...../...../S...."
