@@ -1,3 +1,4 @@
+import ./draft { Draft }
 import ./names { person_name }
 import ./puzzle { Puzzle }
 import ./sketch { district_from }
@@ -23,7 +24,8 @@ test "a draft in any weather is a puzzle that the page can show" (weather: Weath
   set_time_limit(120s)
   var rng = random.new(seed)
   district = draft(weather, edit rng)
-  expect Puzzle.of(district) is not none
+  puzzle = Puzzle.of(district) else panic("it isn't a puzzle")
+  expect Draft.of(district, puzzle.answer) is not none  // So it can be remixed.
   expect Set.of(district.signs.map(sign => sign.street)).size == district.signs.size
 
   names = district.people().map(cell => person_name(district, cell))

@@ -107,6 +107,11 @@ pub fn resize(side: DraftSide) { change(it => it.resize(side)) }
 
 pub fn start_over() { change(it => it.start_over()) }
 
+pub fn remix(solved: Draft) {
+  change(it => it.swap_in(solved))
+  router.push("?make")
+}
+
 pub fn undo() { change(it => it.undo()) }
 
 pub fn redo() { change(it => it.redo()) }

@@ -1,5 +1,7 @@
 import icons { Icon }
+import ./draft { Draft }
 import ./game
+import ./maker
 
 pub view SolvedCard() {
   <section class="card stack solved">
@@ -12,6 +14,9 @@ pub view SolvedCard() {
         </a>
       }
       <button on.click={game.play_dash()}><Icon name={icons.footprints}/>"Run again"</button>
+      if Draft.of(game.district, game.current.puzzle.answer) is some(draft) {
+        <button on.click={maker.remix(draft)}><Icon name={icons.paintbrush}/>"Remix"</button>
+      }
     </div>
   </section>
 }

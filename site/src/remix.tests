@@ -1,0 +1,80 @@
+import test_tabs { css, open_tab }
+import ./draft { Draft }
+import ./fairness { judge }
+import ./generator { Weather }
+import ./helpers { first_puzzle }
+import ./levels { Level, lessons }
+import ./making { click_signs, draw, link, picture, rings, signs, verdict }
+import ./playing { click_cells, open_level, wait_for_map }
+
+const fair = "Fair: one solution, and no guessing."
+
+test "every lesson, and a district in each weather, makes a fair draft with the same clues" {
+  lesson_puzzles = List.filled_by(lessons.size, at => Level.lesson(at + 1).puzzle())
+  for puzzle in lesson_puzzles + Weather.all.map(weather => first_puzzle(weather)) {
+    draft = Draft.of(puzzle.district, puzzle.answer) else panic("it can't be drawn")
+    expect judge(draft) == :fair and draft.awnings() == puzzle.answer
+    expect draft.district().lots == puzzle.district.lots
+    expect Set.of(draft.district().signs) == Set.of(puzzle.district.signs)
+  }
+}
+
+test "Drizzle 1 is remixed, stripped of its signs and made fair again" with test_tabs {
+  set_time_limit(120s)
+  tab = open_level("drizzle-1")
+  expect not tab.is_visible("Remix")
+  click_cells(tab, "A1 B1 C1 D2 A3 B3 C3 C4 E5")
+  saved = tab.stored(:unsent, "driest-way-home")
+  tab.click("Remix")
+  expect tab.address() == "/?make" and picture(tab) == "AAA.P/.#PA./AAA.P/PPA.#/#P.SA"
+  expect signs(tab) == "1=3 C=3 D=1 E=1" and verdict(tab) == fair
+
+  first_link = link(tab)
+  click_signs(tab, "1 C D E E D C 1")
+  expect link(tab) == first_link and first_link is not none
+  click_signs(tab, "1 C D E")
+  expect rings(tab) == "A1 B1 C1 D1 A2 D2 E2 E5"
+  for (added, said) in [
+    ("C=3", "6 cells can't be worked out."),
+    ("1=3 C=3", "3 cells can't be worked out."),
+    ("1=3 C=3 D=1", "1 cell can't be worked out."),
+    ("1=3 5=1 C=3 D=1", fair),
+  ] {
+    tab.click("Add a clue")
+    expect signs(tab) == added and verdict(tab) == said
+  }
+
+  tab.back()
+  wait_for_map(tab)
+  expect tab.texts(css(".standing")) == ["Solved"]
+  expect tab.stored(:unsent, "driest-way-home") == saved
+}
+
+test "Undo brings back the draft that a remix replaced, even one from another visit"
+    with test_tabs {
+  tab = open_tab("/?make")
+  draw(tab, ".AAP/PP.A/##.A/SA..")
+  click_signs(tab, "4 B C")
+  first_link = link(tab)
+  tab.click("Puzzles")
+  tab.click("Lesson 5: Follow the leader")
+  if each(false, true) { tab.reload() }
+  click_cells(tab, "B1 C1 D1 E2 E3 B4 E4 D5")
+  tab.click("Remix")
+  expect verdict(tab) == fair and picture(tab).starts_with("PAAAP/")
+
+  tab.click("Undo")
+  for _ in 0..2 {
+    expect picture(tab) == ".AAP/PP.A/##.A/SA.." and signs(tab) == "4=1 B=2 C=1"
+    expect link(tab) == first_link and first_link is not none
+    tab.reload()
+  }
+}
+
+test "a homemade district is remixed into the draft that it came from" with test_tabs {
+  tab = open_level("home-ppp2-43pp-xxpp-sppp-xxx1-x21x")
+  click_cells(tab, "B1 C1 D2 D3 B4")
+  tab.click("Remix")
+  expect picture(tab) == ".AAP/PP.A/##.A/SA.."
+  expect link(tab) == "home-ppp2-43pp-xxpp-sppp-xxx1-x21x"
+}
