@@ -26,8 +26,8 @@ pub view DraftBoard() {
     <Stations district={maker.plan}/>
     for cell in maker.rings {
       <g class="unclear" data-cell={cell} transform={move_to(maker.plan, cell)}>
-        <circle class="casing" r="33"/>
-        <circle class="ring" r="33"/>
+        <circle class="casing" r="36"/>
+        <circle class="ring" r="36"/>
       </g>
     }
     <g class="crowd">

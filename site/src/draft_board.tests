@@ -139,3 +139,24 @@ test "a drag that's left by Back paints nothing" {
   tab.hover(cell("C1"))
   expect picture(tab) == "...../...../...../...../S...."
 }
+
+test "How to play tells of making, and its keys don't reach the draft" {
+  tab = open_tab("/?make")
+  click_cells(tab, "A1")
+  tab.click("How to play")
+  for words in [
+    "Make your own", "Remix", "Add a clue", "Play it", "Copy link", "A, O, B, P and S",
+  ] {
+    expect tab.has_text(role(:dialog), words)
+  }
+
+  for key in ["ctrl+z", "escape"] { tab.press(key) }
+  expect picture(tab) == "A..../...../...../...../S...."
+}
+
+test "random clicks, keys and reloads never break the draft" {
+  set_time_limit(120s)
+  tab = open_tab("/?make")
+  draw(tab, ".AAP/P..A/##.A/SA..")
+  tab.run_random_steps(80)
+}

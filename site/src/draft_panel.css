@@ -26,12 +26,16 @@ p { margin: 0 }
 
 .sharing { display: grid; grid-template-columns: 1fr 1fr; gap: .5rem }
 .address { grid-column: 1 / -1; width: 100%; height: 2.75rem }
+input.address { border-style: solid }
 p.address { display: grid; place-items: center; border: 1px dashed var(--border); border-radius: var(--radius); color: var(--muted-foreground); font-size: .85rem }
 
 .brushes, .sizes { display: grid; grid-template-columns: repeat(5, minmax(0, 1fr)) }
 .brushes { gap: .25rem }
 .brushes .plot { flex-direction: column; gap: .15rem; height: auto; padding: .35rem 0 .2rem; font-size: .78rem }
 .sizes button { padding-inline: 0 }
+
+.advice { color: var(--prose) }
+.advice strong { color: var(--foreground) }
 
 @media (max-width: 52rem) {
   h2 { font-size: 1.1rem }

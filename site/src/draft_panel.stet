@@ -31,7 +31,6 @@ pub view DraftPanel() {
         on.start_over={maker.start_over()}
       />
     </div>
-    <Sharing/>
     <div class="sizes segmented" role="group" aria-label="Size">
       for side in 4..=8 {
         <button aria-pressed={maker.draft.side == side} on.click={maker.resize(side)}>
@@ -39,6 +38,11 @@ pub view DraftPanel() {
         </button>
       }
     </div>
+    <Sharing/>
+    <p class="advice">
+      <strong>"Paint the answer, "</strong>
+      "and the numbers follow. Click a + for a sign. Your friend will see everything but the awnings."
+    </p>
   </SidePanel>
 }
 

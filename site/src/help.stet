@@ -39,7 +39,26 @@ pub view Help(on.close) {
       "On the map, the arrow keys move, Space clicks, A marks an awning, O marks open and Backspace clears."
     </p>
     <shortcuts.Sheet commands={commands.all}/>
+    <Making/>
   </Modal>
+}
+
+view Making() {
+  <h3>"Make your own"</h3>
+  <p>
+    "Open it from Puzzles, or press " <strong>"Remix"</strong>
+    " on any solved map. Pick a size and a brush, and click or drag to paint. Click a place above or beside the map to add or remove a sign. The numbers and counts are worked out from your awnings, and the train seats 26."
+  </p>
+  <p>
+    <strong>"A ring "</strong>
+    "is on each cell that a player couldn't work out. " <strong>"Add a clue"</strong>
+    " adds the sign or person that clears the most. Once your district is fair, "
+    <strong>"Play it"</strong> ", or " <strong>"Copy link"</strong>
+    " and send it to a friend. The link doesn't hold your awnings."
+  </p>
+  <p>
+    "On your map, the arrow keys move and Space paints with the brush. A, O, B, P and S paint an awning, open, a building, a person and the station. Shift+Tab goes from there to the signs, where the arrows and Space work too. Undo takes back any change, even a new size or a remix."
+  </p>
 }
 
 view Example() {
