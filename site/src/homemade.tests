@@ -1,9 +1,12 @@
 import random
 import test_tabs { css, open_tab, role, wait }
-import ./drafts { random_draft }
-import ./fairness { judge }
+import ./dash { line_up }
+import ./drafts { draft_from, random_draft, snake }
+import ./fairness { best_clue, judge }
 import ./levels { Level }
 import ./link { link_to }
+import ./marks { blank_marks, fewest_awnings }
+import ./nudge { nudge_for }
 import ./playing { click_cells, drawing, open_level }
 
 const fair_link = "home-ppp2-43pp-xxpp-sppp-xxx1-x21x"
@@ -32,6 +35,20 @@ test "a link that's been tampered with opens only if it's some fair draft's" (se
   puzzle = homemade_puzzle(link.utf8_lossy()) else return
   draft = Draft.of(puzzle.district, puzzle.answer) else panic("it can't be drawn")
   expect judge(draft) == :fair and link_to(draft.district()).bytes == link
+}
+
+test "whatever clues make fair can be nudged to its end, and everyone dashes" (seed: u32) {
+  set_time_limit(120s)
+  var rng = random.new(seed)
+  var draft = random_draft(4, edit rng)
+  while best_clue(draft) is some(clue) { draft = draft.with_clue(clue) }
+  if judge(draft) != :fair { return }
+
+  puzzle = homemade_puzzle(link_to(draft.district())) else panic("it doesn't open")
+  var marks = blank_marks(puzzle.district)
+  while nudge_for(puzzle, marks) is some(nudge) { marks[nudge.cell] = nudge.mark }
+  expect fewest_awnings(puzzle.district, marks) == draft.awnings()
+  expect line_up(puzzle).size == draft.count(:person)
 }
 
 // Each pair differs in one way, so that nothing else can be why the second is refused.
@@ -94,4 +111,33 @@ test "a link that's cut short, or isn't fair, gets the notice" with test_tabs {
     tab.visit("/?play={fair_link.first_bytes(end)}")
     expect tab.texts(role(:alert)) == [notice] and tab.texts(css("h2")) == ["Lesson 1: Not a drop"]
   }
+}
+
+test "the longest way home has a hint that fits a small phone" with test_tabs {
+  set_time_limit(120s)
+  tab = open_level(link_to(draft_from(snake, signs: "2345678ABCDEFGH").district()))
+  tab.resize(320, 640)
+  click_cells(tab, "A1")
+  expect tab.texts(css(".figure")) == ["0", "39"] and tab.count(css(".drop")) == 39
+  expect not tab.overflows_horizontally(css("html"))
+  numbers = tab.bounding_boxes(css(".gauge span"))
+  for at, number in numbers {
+    expect not numbers[..at].any(other => other.overlaps(number))
+  }
+}
+
+test "a full train on a short track shows every face apart" with test_tabs {
+  set_time_limit(120s)
+  tab = open_level("home-xxxxxx-3345xx-223456-112345-001234-sp0123-xxxxxx-xxxxxx")
+  tab.set_reduced_motion(true)
+  click_cells(tab, "B6")
+  faces = tab.bounding_boxes(css(".passenger circle"))
+  expect faces.size == 26
+  for at, face in faces { expect not faces[..at].any(other => other.overlaps(face)) }
+}
+
+test "someone who's beside the station takes one step" with test_tabs {
+  tab = open_level("home-xxxp-xxxx-0xxx-sxxx-1xxx-xxxx")
+  click_cells(tab, "D1")
+  expect tab.texts(css(".tally")) == ["1 person took 1 step, 0 of them in the rain."]
 }

@@ -23,7 +23,7 @@ pub view SolvedCard() {
 
 fn tally() -> Text {
   people = game.runners.size.with_noun("person", "people")
-  steps = game.runners.sum(runner => runner.route.size)
+  steps = game.runners.sum(runner => runner.route.size).with_noun("step", "steps")
   drops = game.runners.sum(runner => runner.soaking())
-  "{people} took {steps} steps, {drops} of them in the rain."
+  "{people} took {steps}, {drops} of them in the rain."
 }

@@ -10,6 +10,9 @@ pub view Train(track_length: Int, seats: Int, passengers: [Runner]) {
   pitch = min(76, (track_length - nose_length - 12) / seats)
   length = seats * pitch + 12
 
+  // A homemade district can have a large crowd on a short track.
+  squeeze = min(1.0, F64(pitch) / 32.0)
+
   <g aria-hidden="true">
     <path class="sleepers" d="M0 89h{track_length}"/>
     <path class="rail" d="M0 85h{track_length}"/>
@@ -24,8 +27,8 @@ pub view Train(track_length: Int, seats: Int, passengers: [Runner]) {
             <rect class="window" x={3 - pitch / 2} y="-19" width={pitch - 6} height="32" rx="6"/>
             if passengers.get(seat) is some(passenger) {
               <g class="passenger">
-                <g transform="scale(.85)"><Head variety={passenger.start}/></g>
-                <text y="26">{passenger.soaking()}</text>
+                <g transform="scale({0.85 * squeeze})"><Head variety={passenger.start}/></g>
+                <text transform="translate(0 26) scale({squeeze})">{passenger.soaking()}</text>
               </g>
             }
           </g>
