@@ -57,3 +57,15 @@ with new_device(os.environ["SITE"]) as device:
         tab.visit("/")
         tab.click("[aria-label=Puzzles]")
         tab.wait_for("a[aria-label='Lesson 1: Not a drop, solved']")
+
+# So does the draft.
+with new_device(os.environ["SITE"]) as device:
+    for ending, cells, awnings in [("quit", "A1", "A1"), ("crash", "B1 C2", "A1 B1 C2")]:
+        with device.launch(crashes=ending == "crash") as tab:
+            tab.visit("/?make")
+            click_cells(tab, cells)
+            time.sleep(SECONDS_BEFORE_CRASH)
+
+        with device.launch() as tab:
+            tab.visit("/?make")
+            expect_awnings(tab, awnings)
