@@ -38,7 +38,9 @@ view Page() {
       </p>
     }
     if progress.was_lost {
-      <LostSaveNotice>"Your saved progress couldn't be read, so every puzzle starts afresh."</LostSaveNotice>
+      <LostSaveNotice>
+        "Your saved progress couldn't be read, so every puzzle starts afresh."
+      </LostSaveNotice>
     }
     if game.is_making and maker.was_lost {
       <LostSaveNotice>"The draft that you had saved couldn't be read."</LostSaveNotice>

@@ -11,7 +11,13 @@ import ./names { cell_name, person_name }
 pub view Board() {
   live aboard = game.runners.filter(runner => runner.arrives() <= dash_clock.time)
 
-  <Frame side={game.district.side} seats={game.district.people().size} passengers={@aboard} role="group" aria-label="Street signs">
+  <Frame
+    side={game.district.side}
+    seats={game.district.people().size}
+    passengers={@aboard}
+    role="group"
+    aria-label="Street signs"
+  >
     view controls() { <Controls/> }
     <Signs outlook={game.outlook}/>
     <g class="tiles" class.dimmed={game.is_solved}>

@@ -106,4 +106,3 @@ table arrow_for(key: Str) -> (Int, Int)? {
   "ArrowRight" => (0, 1)
   else         => none
 }
-

@@ -1,7 +1,11 @@
 // A district as its maker draws it. It has the awnings, and its clues are worked out from those.
 import json { Json }
+import ./clues { is_solution }
 import ./district { District, Lot, Sign, Street }
 import ./forecast { Forecast }
+import ./routes { Cells, is_least_soaking, is_route, is_step, soaking }
+
+part lemmas/draft
 
 pub const train_seats = 26
 
@@ -38,13 +42,18 @@ pub fn Draft.new(side: DraftSide = 5) -> Draft {
 // The draft of a district that has these awnings, or none if it couldn't be drawn.
 pub fn Draft.of(district: District, awnings: [Bool]) -> Draft? {
   require awnings.size == district.lots.size
+  claim (result is not none)
+    == (4 <= district.side <= 8
+      and district.lots.count(lot => lot == :station) == 1
+      and district.lots.count(lot => lot is :person(_)) <= 26)
 
   side = try DraftSide.of(district.side)
   plots = List.filled_by(awnings.size, cell => plot_on(district.lots[cell], awnings[cell]))
   if plots.count(plot => plot == :station) != 1 { return none }
   if plots.count(plot => plot == :person) > train_seats { return none }
 
-  signs = List.filled_by(2 * side, place => district.signs.any(it => it.street == street_at(side, place)))
+  signs =
+    List.filled_by(2 * side, place => district.signs.any(it => it.street == street_at(side, place)))
   Draft { side, plots, signs }
 }
 
@@ -111,8 +120,22 @@ pub fn Draft.plan(self) -> District {
   District { side: @side, lots: @plots.map(plot => lot_for(plot)), signs: [] }
 }
 
+// Whether no route leads from this cell to the station.
+pub spec fn Draft.is_cut_off(self, cell: Int) -> Bool {
+  every route: Cells { not is_route(@plan(), cell, route.cells) }
+}
+
 // The number that someone on each cell would have. It's none where they'd be walled in.
 pub fn Draft.numbers(self) -> List<Int?> {
+  claim result.size == @plots.size
+  claim every cell, number in result {
+    if number is some(wet) {
+      is_least_soaking(@plan(), @awnings(), cell, wet)
+    } else {
+      @is_cut_off(cell)
+    }
+  }
+
   forecast = Forecast(@plan(), @awnings())
   List.filled_by(@plots.size, cell => forecast.least_soaking(cell))
 }
@@ -125,6 +148,15 @@ pub fn Draft.sign_at(self, place: Int) -> Sign {
 
 // What a player would be given. It's only for a draft in which nobody is walled in.
 pub fn Draft.district(self) -> District {
+  claim result.side == @side
+  claim every cell, plot in @plots { plot_on(result.lots[cell], plot == :awning) == plot }
+  claim every place, has_sign in @signs {
+    has_sign == any sign in result.signs { sign.street == street_at(@side, place) }
+  }
+
+  // Every number and count is right for the draft's awnings.
+  claim is_solution(result, @awnings())
+
   numbers = @numbers()
   lots = List.filled_by(@plots.size, cell => match @plots[cell] {
     :person => Lot.person(numbers[cell] else panic("someone is walled in"))
@@ -132,14 +164,26 @@ pub fn Draft.district(self) -> District {
   })
 
   places = List.filled_by(@signs.size, place => place).filter(place => @signs[place])
-  District { side: @side, lots, signs: places.map(place => @sign_at(place)) }
+  district = District { side: @side, lots, signs: places.map(place => @sign_at(place)) }
+  proof clues_change_no_soaking(@plan(), district, @awnings())
+  district
 }
 
 // A clue that a draft could be given: a sign in one of its places, or a person on a cell.
 pub type Clue = sign(place: Int) | person(cell: Int)
 
+pub spec fn Draft.has_room_for(self, clue: Clue) -> Bool {
+  match clue {
+    :sign(place) => @signs.get(place) == false
+    :person(cell) =>
+      @plots.get(cell) == Plot.open and @count(:person) < 26 and not @is_cut_off(cell)
+  }
+}
+
 // Those that it has room for, in the order in which ties between them go.
 pub fn Draft.spare_clues(self) -> List<Clue> {
+  claim every clue in result { @has_room_for(clue) }
+
   var clues = List<Clue>()
   for place, is_there in @signs {
     if not is_there { clues.push(:sign(place)) }

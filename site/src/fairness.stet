@@ -1,15 +1,31 @@
 // Judges whether a draft would be a fair puzzle.
+import ./clues { is_solution }
 import ./district { District }
-import ./draft { Clue, Draft }
-import ./marks { Mark, blank_marks, count_undecided }
+import ./draft { Clue, Draft, Plot }
+import ./marks { Mark, blank_marks, can_become, count_undecided, is_undecided }
 import ./names { cell_name, person_name }
-import ./solver { Method, deduced_from }
+import ./puzzle { Puzzle, needs_no_guess }
+import ./solver { Method, deduced_from, nothing_follows }
+
+part lemmas/fairness
 
 // A draft gets the first of these that applies. `unclear` has the cells to ring.
 pub type Fairness = no_person | walled_in(cell: Int) | no_awning | unclear(cells: List<Int>) | fair
 
 // What's wrong with a draft, as far as can be told without solving it.
 pub fn plain_fault(draft: Draft) -> Fairness? {
+  spec has_person = draft.plots.has(:person)
+  spec can_all_leave = every cell in 0..draft.plots.size { not is_walled_in(draft, cell) }
+  claim (result == Fairness.no_person) == not has_person
+  claim (result is some(:walled_in(_))) == not can_all_leave
+  claim if result is some(:walled_in(cell)) {
+    is_walled_in(draft, cell) and every earlier in 0..cell { not is_walled_in(draft, earlier) }
+  }
+
+  claim (result == Fairness.no_awning)
+    == (has_person and can_all_leave and not draft.plots.has(:awning))
+  claim (result is none) == (has_person and can_all_leave and draft.plots.has(:awning))
+
   if not draft.plots.has(:person) { return :no_person }
   for cell, number in draft.numbers() {
     if draft.plots[cell] == :person and number is none { return :walled_in(cell) }
@@ -19,15 +35,34 @@ pub fn plain_fault(draft: Draft) -> Fairness? {
 }
 
 pub fn judge(draft: Draft) -> Fairness {
+  claim if plain_fault(draft) is some(fault) {
+    result == fault
+  } else {
+    result is :unclear(_) | :fair
+  }
+
+  claim if result is :unclear(cells) { not cells.is_empty() }
+
+  claim if plain_fault(draft) is none { result.rings() == unclear_cells(draft.district()) }
+
+  // A friend is never sent a puzzle with any answer but the maker's.
+  claim if result == :fair and Puzzle.of(draft.district()) returns opened {
+    opened?.answer == draft.awnings()
+  }
+
   if plain_fault(draft) is some(fault) { return fault }
 
   district = draft.district()
-  cells = undecided_cells(district, deduced_marks(district))
+  cells = unclear_cells(district)
+  prove is_solution(district, draft.awnings())
+  prove if cells.is_empty() { needs_no_guess(district, draft.awnings()) }
   if cells.is_empty() { :fair } else { :unclear(cells) }
 }
 
 // The clue that leaves the fewest rings, or none if no clue leaves fewer than there are.
 pub fn best_clue(draft: Draft) -> Clue? {
+  claim if result is some(clue) { draft.has_room_for(clue) }
+
   if plain_fault(draft) is not none { return none }
 
   known = deduced_marks(draft.district())
@@ -51,7 +86,12 @@ fn deduced_marks(district: District) -> List<Mark> {
   deduced_from(district, blank_marks(district), Method.all)
 }
 
-fn undecided_cells(district: District, marks: [Mark]) -> List<Int> {
+fn unclear_cells(district: District) -> List<Int> {
+  claim every answer: [Bool] {
+    if is_solution(district, answer) { are_unclear(district, answer, result) }
+  }
+
+  marks = deduced_marks(district)
   district.cells().filter(cell => district.lots[cell] == :paving and marks[cell] == :undecided)
 }
 

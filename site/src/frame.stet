@@ -5,15 +5,19 @@ import ./map { Initials }
 import ./train { Train, train_height }
 
 // `children` is drawn in the SVG, and `controls` is HTML that lies over the cells.
-pub view Frame(side: Int, seats: Int, passengers: [Runner], controls: view(), children: view(), ...svg) {
+pub view Frame(
+  side: Int,
+  seats: Int,
+  passengers: [Runner],
+  controls: view(),
+  children: view(),
+  ...svg,
+) {
   span = side * cell_size
   width = margin + span + far_margin
 
   <div class="board">
-    <svg
-      viewBox="{-margin} {-margin} {width} {width + train_height}"
-      ...
-    >
+    <svg viewBox="{-margin} {-margin} {width} {width + train_height}" ...>
       <rect class="curb" x="-4" y="-4" width={span + 8} height={span + 8} rx="14"/>
       <Initials side={side}/>
       <g transform="translate(0 {span + far_margin})">

@@ -71,7 +71,11 @@ task load_level {
 
   if @loaded_level == wanted { return }
 
-  from_worker = if wanted is :district(_, _) { await worker.run(() => wanted.puzzle()) } else { none }
+  from_worker = if wanted is :district(_, _) {
+    await worker.run(() => wanted.puzzle())
+  } else {
+    none
+  }
 
   // Only a generated district takes time to make here, and that's better than having none.
   puzzle = from_worker else wanted.puzzle()

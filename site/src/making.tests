@@ -5,9 +5,7 @@ import ./names { cell_name, street_initial }
 import ./playing { drawing }
 
 // The draft that's drawn, as the ticket writes one.
-pub fn picture(tab: BrowserTab) -> Text {
-  drawing(tab).replace("p", "P").replace("o", ".")
-}
+pub fn picture(tab: BrowserTab) -> Text { drawing(tab).replace("p", "P").replace("o", ".") }
 
 // Starts a draft of this picture's size, and paints it by keys.
 pub fn draw(tab: BrowserTab, wanted: Str) {

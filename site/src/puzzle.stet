@@ -16,9 +16,21 @@ pub type Puzzle { pub readonly district: District, pub readonly answer: List<Boo
     }
   }
 
+// Whether a player who has made no mistake can only get stuck once every cell is decided.
+pub spec fn needs_no_guess(district: District, answer: [Bool]) -> Bool {
+  every marks: [Mark] {
+    if can_become(district, marks, answer) and nothing_follows(district, marks) {
+      every cell in 0..marks.size { not is_undecided(district, marks, cell) }
+    }
+  }
+}
+
 // Gives none unless the district can be solved without guessing.
 pub fn Puzzle.of(district: District) -> Puzzle? {
   claim if result is some(puzzle) { puzzle.district == district }
+  claim every answer: [Bool] {
+    if is_solution(district, answer) and needs_no_guess(district, answer) { result is not none }
+  }
 
   marks = deduced_from(district, blank_marks(district), Method.all)
   answer = fewest_awnings(district, marks)

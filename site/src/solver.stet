@@ -112,6 +112,9 @@ pub fn next_deduction(district: District, marks: [Mark]) -> Deduction? {
 // The marks that follow from `known`. The page runs this as Wasm, which can't edit its marks.
 export fn deduced_from(district: District, known: [Mark], methods: [Method]) -> List<Mark> {
   require known.size == district.lots.size
+  claim result.size == known.size and keeps_solutions(district, known, result)
+  claim leads_to(district, known, result)
+  claim if methods == Method.all { nothing_follows(district, result) }
 
   var marks: List<Mark> = copy known
   deduce_all(district, edit marks, methods)
@@ -123,6 +126,7 @@ pub fn deduce_all(district: District, edit marks: List<Mark>, methods: [Method])
   require marks.size == district.lots.size
   claim marks.size == old marks.size and keeps_solutions(district, old marks, marks)
   claim leads_to(district, old marks, marks)
+  claim if methods == Method.all { nothing_follows(district, marks) }
 
   var is_stuck = false
   while not is_stuck {
@@ -135,10 +139,17 @@ fn deduce_once_over(district: District, edit marks: List<Mark>, methods: [Method
   require marks.size == district.lots.size
   claim marks.size == old marks.size and keeps_solutions(district, old marks, marks)
   claim leads_to(district, old marks, marks)
+  claim result or every method in methods { decides_none(district, marks, method, marks.size) }
 
   var has_decided = false
   for cell in 0..marks.size {
-    for method in methods {
+    invariant has_decided or every method in methods { decides_none(district, marks, method, cell) }
+
+    for tried, method in methods {
+      invariant has_decided or every other in methods { decides_none(district, marks, other, cell) }
+      invariant has_decided
+        or every other in methods[..tried] { decides_none(district, marks, other, cell + 1) }
+
       if deduce(district, marks, cell, method) is some(step) {
         marks[cell] = step.mark
         has_decided = true
