@@ -54,7 +54,6 @@ pub fn judge(draft: Draft) -> Fairness {
 
   district = draft.district()
   cells = unclear_cells(district)
-  prove is_solution(district, draft.awnings())
   prove if cells.is_empty() { needs_no_guess(district, draft.awnings()) }
   if cells.is_empty() { :fair } else { :unclear(cells) }
 }

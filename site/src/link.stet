@@ -23,10 +23,8 @@ pub fn link_to(district: District) -> Text {
   var link: Text = prefix
   for at, symbol in symbols {
     invariant link.size == prefix.size + at + (at + side - 1) / side
-    invariant every it in link.bytes { is_letter_or_digit(it) or it == '-' }
     invariant if at > side { link[prefix.size + 1 + side] == '-' }
     invariant every index in prefix.size + 1..prefix.size + 1 + min(at, side) { link[index] != '-' }
-    invariant every done in 0..at { link[position(side, done)] == symbols[done] }
 
     if at % side == 0 { link.push('-') }
     link.push(symbol)

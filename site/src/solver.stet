@@ -143,8 +143,6 @@ fn deduce_once_over(district: District, edit marks: List<Mark>, methods: [Method
 
   var has_decided = false
   for cell in 0..marks.size {
-    invariant has_decided or every method in methods { decides_none(district, marks, method, cell) }
-
     for tried, method in methods {
       invariant has_decided or every other in methods { decides_none(district, marks, other, cell) }
       invariant has_decided

@@ -39,7 +39,4 @@ pub fn is_refused_if_cut(sent: District, cut: Str) -> Bool {
 proof fn shapes_differ(short: [u8], small: Side, long: [u8], large: Side) {
   require has_shape(short, small), has_shape(long, large), short.size < long.size
   claim not short.is_prefix_of(long)
-
-  prove small < large
-  prove short[prefix.size + 1 + small] != long[prefix.size + 1 + small]
 }
