@@ -33,7 +33,7 @@ It's written in Stet, whose pages are experimental. It has only been tried in Ch
 11. Whatever its link, a puzzle that opens has one solution that needs no guess. No link or draft breaks the page.
 12. A draft is from 4 × 4 to 8 × 8, and has one station and at most 26 people. Its numbers and counts are worked out from its awnings, and someone who's walled in shows "?".
 13. A draft's verdict is the first that applies of: no person, someone walled in, no awning, cells that nudges would leave undecided, and fair. Those cells are ringed. The numbers, rings, verdict and link on screen are never those of an earlier draft, and no verdict slides the map.
-14. Add a clue adds the one sign, or person on an open cell, that leaves the fewest rings, and nothing unless it leaves fewer. Ties go to rows from the top, then columns from the left, then people in reading order. It never adds someone who's walled in, or a 27th, and takes under two seconds.
+14. Add a clue adds the one sign, or person on an open cell, that leaves the fewest rings, and nothing unless it leaves fewer. Ties go to rows from the top, then columns from the left, then people in reading order. It never adds someone who's walled in, or a 27th, and takes under two seconds at 8 × 8.
 15. Only a fair draft has a link. It opens just that district, whose solution is just the draft's awnings, and the same district always has the same link. A link that's cut short, or whose district couldn't be drawn or wouldn't be called fair, names no puzzle.
 16. There's one draft, which is kept through reloads and across tabs as marks are. Undo and Redo cover every change to it, including its size, Start over and Remix. Making never changes a puzzle's marks.
 
@@ -70,7 +70,7 @@ No number is larger, since a shortest route takes at most three cells of any 2 �
 
 ## What's proved
 
-These hold for every district and every set of marks, in any call that returns. That the calls do return is only tested.
+These hold for every district, set of marks, draft and link, in any call that returns. That the calls do return is only tested.
 
 | What | Where, in site/src |
 |-|-|
@@ -88,15 +88,26 @@ These hold for every district and every set of marks, in any call that returns. 
 | Only paving is ever marked, whatever was saved, and a save of the map's size keeps all of its marks on paving. A click or a key marks just its own cell, and the cells that one drag changes all had the same mark and get the same mark. | round.stet |
 | A solved map takes no more marks. Only Undo, Redo and Start over change it, and Start over clears every mark. | round.stet |
 | A canceled drag changes nothing, even in what can be undone. Undo takes back the whole of the move just made, and Redo reverses any Undo. | lemmas/round.stet |
+| A draft has one station and at most 26 people. Painting a cell changes no other, except that the station leaves an open one. Nothing paints over the station, and just a 27th person is refused. | draft.stet |
+| A draft's numbers are the least soakings under its awnings, and there's none just where there's no route. Its district has its map and its signs, and its awnings are a solution of that district. | draft.stet |
+| Each of the first three verdicts is given exactly when it's the first that applies, and the person who's named is the first who's walled in. Otherwise a draft is fair just when it has no rings. The verdicts' words are only tested. | fairness.stet |
+| A player who makes no mistake can be left with just the ringed cells undecided, and is never left with any other. | fairness.stet |
+| A fair draft's district is a puzzle, whose one solution is the draft's awnings. | fairness.stet |
+| A worker's verdict is only ever given out for the draft that it judged. | fairness.stet |
+| Add a clue only chooses a street that has no sign, or an open cell with a way home while there's a seat. That it chooses the best, or any, is only tested. | fairness.stet |
+| A link has at most 94 letters, digits and hyphens. It's never read as another map or with other clues, and once it's cut short it isn't read at all. | link.stet, lemmas/link.stet |
+| A homemade puzzle that opens is from 4 × 4 to 8 × 8, and has one station, 1 to 26 people and an awning. That a fair draft's link does open is only tested. | homemade.stet |
 
 ### Where the proofs stop
 
 - **At some short definitions:** which cells are neighbors, what a cell costs, how a street is counted, and the two extreme layouts. brute_force.tests checks those by walking every route and trying every layout of the lessons.
-- **At values.** Nothing is proved of game.stet, which passes those values between the rules, the browser's storage and the views, or of what the views draw.
+- **At values.** Nothing is proved of game.stet or maker.stet, which pass those values between the rules, the browser's storage and the views, or of what the views draw.
 
 ## What's checked as it runs
 
 Each district is solved by deduction as it's loaded, and the page panics if that fails. So the generator, which isn't proved, could leave a link that never loads, but can't put an unfair puzzle on the screen.
+
+A homemade link is solved in the same way, and gets the notice if that fails. Each one that's read is also written again and compared, so no district has a second link.
 
 ## What's only tested
 
@@ -118,15 +129,23 @@ Each district is solved by deduction as it's loaded, and the page panics if that
 | Every drop shows whole, and covers no number or badge. | src/trail.tests |
 | Undo, Redo and Start over stay on one line. | src/toolbar.tests |
 | The player is told just when their save can't be read. The notice is an alert, but no real screen reader has been tried. | src/lost_save.tests |
-| Marks and solved levels outlast a browser that's killed. | test/crash.py |
+| Marks, solved levels and the draft outlast a browser that's killed. | test/crash.py |
+| Add a clue picks what judging every possible clue in full would, ties included. | src/fairness.tests |
+| A draft's link opens just when the draft is fair, keeps its form, and plays like any other puzzle. | src/homemade.tests, src/link.tests |
+| Which cells a drag paints on a draft, and Undo and Redo of every change to it. | src/easel.tests |
+| Making by mouse, touch and keys, on a small phone too, and that it changes no marks. | src/draft_board.tests, src/sign_places.tests |
+| The numbers, rings, verdict and link on the screen are the present draft's, and no verdict slides the map. | src/verdict.tests, src/add_clue.tests, src/sharing.tests |
+| The draft is kept through reloads, two tabs at once and damage. | src/saved_draft.tests |
+| Remix gives a fair draft of the same district. A generated district with over 26 people would have no Remix, but none has been seen. | src/remix.tests, src/generator.tests |
+| On the slowest 8 × 8 drafts that a search found, Add a clue takes under two seconds and painting doesn't hold up the page. | test/making_speed.py |
 
-Links and saved marks name a district by its weather and number. So a change to generator.stet, or to what solver.stet can deduce, can change what they refer to, and links.tests is there to stop that.
+Links and saved marks name a district by its weather and number. So a change to generator.stet, or to what solver.stet can deduce, can change what they refer to, and links.tests is there to stop that. A homemade link holds its whole district, but would stop opening if the solver could deduce less.
 
 ## Stet's parts
 
-The page uses the look, icons, dialog, tooltips, shortcuts and extra/undo. It leaves out:
+The page uses the look, icons, dialog, tooltips, shortcuts and extra/undo, and widgets/list_keys for a draft's signs. It leaves out:
 
-- **widgets/list_keys,** which moves along one axis, where the map has two.
+- **widgets/list_keys on the map,** since it moves along one axis, and the map has two.
 - **extra/zoomable,** since a drag paints here, and the largest map fits a phone.
 - **Tabs and menus,** since the puzzles fit in one dialog, where progress in every weather shows at once.
-- **Toasts,** since a hint has to stay while it's being thought about, and the notice of a lost save has to stay for a whole level without covering any of it.
+- **Toasts,** since a hint has to stay while it's being thought about, and the notice of a lost save has to stay for a whole level without covering any of it. A remark such as "No one clue helps." has to go when the draft changes, and on a phone a toast would cover the brushes.
