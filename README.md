@@ -36,6 +36,7 @@ It's written in Stet, whose pages are experimental. It has only been tried in Ch
 14. Add a clue adds the one sign, or person on an open cell, that leaves the fewest rings, and nothing unless it leaves fewer. Ties go to rows from the top, then columns from the left, then people in reading order. It never adds someone who's walled in, or a 27th, and takes under two seconds at 8 × 8.
 15. Only a fair draft has a link. It opens just that district, whose solution is just the draft's awnings, and the same district always has the same link. A link that's cut short, or whose district couldn't be drawn or wouldn't be called fair, names no puzzle.
 16. There's one draft, which is kept through reloads and across tabs as marks are. Undo and Redo cover every change to it, including its size, Start over and Remix. Making never changes a puzzle's marks.
+17. Choosing another size keeps the drawing, fixed at the bottom left, and each sign stays with its street. A larger size adds open rows at the top and open columns on the right, with no signs. A smaller one takes them off without asking, with what's on them and their signs, and only Undo brings those back. So going larger and straight back gives just the same draft and link. Choosing the present size does nothing, and Start over keeps the size.
 
 The brief left these open, and they were decided here:
 
@@ -47,6 +48,7 @@ The brief left these open, and they were decided here:
 So were these, about drafts:
 
 - A drag paints every cell that it passes, as one change. The station only follows the pointer, and harms nothing on its way. A right click paints Open.
+- A smaller size never takes the station away, since a draft has to have one (rule 12). If its cell goes, it moves to the nearest open cell that's left, counting rows plus columns, and ties go in reading order. Only if none is open does it replace what's on the nearest cell.
 - The draft is saved apart from the marks, so damage to one never costs the other. A draft that can't be read is treated as in rule 7, with a notice of its own at `?make`.
 - A draft of 7 × 7 or more is judged in the background. For that moment it says "Checking…", and has no rings or link. Changing the draft abandons a search for a clue.
 - An address with both `play` and `make` plays.
