@@ -106,6 +106,45 @@ pub fn Draft.toggle_sign(edit self, place: Int) {
   @signs[place] = not @signs[place]
 }
 
+// The same drawing at another size, fixed at the bottom left.
+pub fn Draft.resized(self, side: DraftSide) -> Draft {
+  // Each row moves down by this many, which is negative for a smaller size.
+  shift = side - @side
+  var plots = @plots_at_size(side)
+
+  // A draft has to have a station, so one that's cut off comes back in.
+  if not plots.has(:station) {
+    was = @plots.find(:station) else panic("there's no station")
+    plots[site_for_station(plots, side, was / @side + shift, was % @side)] = :station
+  }
+
+  signs = List.filled_by(2 * side, place => match street_at(side, place) {
+    :row(index) => index >= shift and @signs[index - shift]
+    :column(index) => index < @side and @signs[@side + index]
+  })
+
+  Draft { side, plots, signs }
+}
+
+fn Draft.plots_at_size(self, side: DraftSide) -> List<Plot> {
+  var plots = List<Plot>()
+  for row in 0..side {
+    start = (row + @side - side) * @side
+    if start >= 0 { plots.extend(@plots[start..start + min(side, @side)]) }
+    plots.grow_by((row + 1) * side - plots.size, :open)
+  }
+
+  plots
+}
+
+// The nearest open cell to a spot off the map, or the nearest of all if none is open.
+fn site_for_station(plots: [Plot], side: DraftSide, row: Int, column: Int) -> Int {
+  distances =
+    List.filled_by(plots.size, cell => (cell / side - row).abs() + (cell % side - column).abs())
+  cells = List.filled_by(plots.size, cell => cell)
+  cells.min_by(cell => (plots[cell] != :open, distances[cell])) else panic("there are no cells")
+}
+
 pub fn Draft.awnings(self) -> List<Bool> { @plots.map(plot => plot == :awning) }
 
 table lot_for(plot: Plot) -> Lot {
