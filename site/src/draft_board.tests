@@ -69,8 +69,8 @@ test "Undo and Redo cover a change of size, and Start over, which keeps the size
   tab.click("Start over")
   pictures = [
     "..../..../..../S...",
-    "..../..../..../S..A",
-    "..../..../..../S...",
+    ".A../..../..../S..A",
+    ".A../..../..../S...",
     "...../.A.../...../...../S....",
   ]
 

@@ -64,7 +64,7 @@ pub fn Easel.swap_in(edit self, take draft: Draft) {
 }
 
 pub fn Easel.resize(edit self, side: DraftSide) {
-  if side != @draft.side { @swap_in(Draft(side)) }
+  if side != @draft.side { @swap_in(@draft.resized(side)) }
 }
 
 pub fn Easel.start_over(edit self) { @swap_in(Draft(@draft.side)) }

@@ -29,15 +29,28 @@ test "a drag of people gives the last seats to the first cells that it passes" {
   expect easel.draft == draft_from("PPPPPP/PPPPPP/PPPPPP/PPPPPP/....PP/S.....")
 }
 
-test "another size starts afresh, and the same size changes nothing" {
+test "another size keeps the drawing, the same size changes nothing, and Start over clears it" {
   before = draft_from("P#A./..../..../...S", signs: "1")
   var easel = Easel(before)
   easel.resize(4)
   expect easel.draft == before and not easel.can_undo()
+  easel.resize(5)
+  expect easel.draft == draft_from("...../P#A../...../...../...S.", signs: "2")
   easel.start_over()
-  expect easel.draft == Draft(4) and easel.is_blank()
+  expect easel.draft == Draft(5) and easel.is_blank()
   easel.resize(6)
   expect easel.draft == Draft(6)
+}
+
+test "a size that's chosen during a drag keeps what it has painted, and ends it" {
+  var easel = Easel(Draft(5))
+  expect drag(edit easel, :awning, [5, 9])
+  easel.resize(4)
+  expect easel.extend_stroke(24)
+  easel.cancel_stroke()
+  expect easel.draft == draft_from("AAAA/..../..../S...")
+  easel.undo()
+  expect easel.draft == draft_from("...../AAAAA/...../...../S....")
 }
 
 type Step = drag | canceled_drag | sign | resize | start_over | swap_in | undo | redo

@@ -31,7 +31,9 @@ HELPERS = """() => {
 
 # Gives the time that the page took to draw each change. A frame itself is slow without a GPU.
 DRAW = """async (cells, signs) => {
-  press("4 × 4"); press("8 × 8")
+  press("8 × 8")
+  await frame()
+  press("Start over")
   await frame()
   paint(cells.indexOf("S"), "s")
   const times = []
