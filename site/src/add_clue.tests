@@ -79,3 +79,15 @@ test "a clue isn't added to a draft that has changed since it was asked for" {
   expect picture(tab) == large.replace("P#.", "P#A") and signs(tab) == "2=1"
   expect remark(tab) == "" and rings(tab) == "C1 E3"
 }
+
+test "another size abandons a search for a clue, but the present size does nothing" {
+  set_time_limit(120s)
+  tab = open_large()
+  (size, said, left) =
+    each(("8 × 8", "", "3=1"), ("7 × 7", "Added a sign on First Street.", "1=0 2=1"))
+  tab.press_in("Add a clue", "enter")
+  expect tab.is_visible("Looking for a clue…")
+  tab.press_in(size, "enter")
+  wait(10s)
+  expect remark(tab) == said and signs(tab) == left
+}

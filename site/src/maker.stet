@@ -103,7 +103,10 @@ pub fn cancel_stroke() { change(it => it.cancel_stroke()) }
 
 pub fn toggle_sign(place: Int) { change(it => it.toggle_sign(place)) }
 
-pub fn resize(side: DraftSide) { change(it => it.resize(side)) }
+// The present size is no change, so it doesn't abandon a search for a clue.
+pub fn resize(side: DraftSide) {
+  if side != @draft.side { change(it => it.resize(side)) }
+}
 
 pub fn start_over() { change(it => it.start_over()) }
 
