@@ -145,7 +145,13 @@ test "How to play tells of making, and its keys don't reach the draft" {
   click_cells(tab, "A1")
   tab.click("How to play")
   for words in [
-    "Make your own", "Remix", "Add a clue", "Play it", "Copy link", "A, O, B, P and S",
+    "Make your own",
+    "Remix",
+    "Add a clue",
+    "Play it",
+    "Copy link",
+    "A, O, B, P and S",
+    "Another size keeps your drawing, fixed at the bottom left",
   ] {
     expect tab.has_text(role(:dialog), words)
   }

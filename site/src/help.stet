@@ -50,6 +50,10 @@ view Making() {
     " on any solved map. Pick a size and a brush, and click or drag to paint. Click a place above or beside the map to add or remove a sign. The numbers and counts are worked out from your awnings, and the train seats 26."
   </p>
   <p>
+    <strong>"Another size "</strong>
+    "keeps your drawing, fixed at the bottom left, and adds or takes off rows at the top and columns on the right, moving the station in if it would be lost."
+  </p>
+  <p>
     <strong>"A ring "</strong>
     "is on each cell that a player couldn't work out. " <strong>"Add a clue"</strong>
     " adds the sign or person that clears the most. Once your district is fair, "
