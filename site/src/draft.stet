@@ -6,6 +6,7 @@ import ./forecast { Forecast }
 import ./routes { Cells, is_least_soaking, is_route, is_step, soaking }
 
 part lemmas/draft
+part lemmas/resizing
 
 pub const train_seats = 26
 
@@ -108,6 +109,24 @@ pub fn Draft.toggle_sign(edit self, place: Int) {
 
 // The same drawing at another size, fixed at the bottom left.
 pub fn Draft.resized(self, side: DraftSide) -> Draft {
+  spec kept = plots_kept(self, side)
+  claim result.side == side
+
+  // Each cell has what it had, unless it gets a station that would have been lost.
+  claim if kept.has(:station) { result.plots == kept }
+  claim every cell, plot in result.plots { plot == kept[cell] or plot == :station }
+
+  // Nothing that was painted makes way for the station while there's an open cell.
+  claim if kept.has(:open) {
+    every cell, plot in kept { plot == :open or result.plots[cell] == plot }
+  }
+
+  // Rows are counted from the bottom here, and new streets have no signs.
+  claim every index in 0..side {
+    result.signs[side - 1 - index] == (index < @side and @signs[@side - 1 - index])
+      and result.signs[side + index] == (index < @side and @signs[@side + index])
+  }
+
   // Each row moves down by this many, which is negative for a smaller size.
   shift = side - @side
   var plots = @plots_at_size(side)
@@ -127,8 +146,15 @@ pub fn Draft.resized(self, side: DraftSide) -> Draft {
 }
 
 fn Draft.plots_at_size(self, side: DraftSide) -> List<Plot> {
+  claim result == plots_kept(self, side)
+  claim adds_no_person_or_station(result, @plots)
+
   var plots = List<Plot>()
   for row in 0..side {
+    invariant plots.size == row * side
+    invariant every cell, plot in plots { plot == plot_kept(self, side, cell) }
+    invariant adds_no_person_or_station(plots, @plots[..max(row + @side - side, 0) * @side])
+
     start = (row + @side - side) * @side
     if start >= 0 { plots.extend(@plots[start..start + min(side, @side)]) }
     plots.grow_by((row + 1) * side - plots.size, :open)
