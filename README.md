@@ -91,6 +91,8 @@ These hold for every district, set of marks, draft and link, in any call that re
 | A solved map takes no more marks. Only Undo, Redo and Start over change it, and Start over clears every mark. | round.stet |
 | A canceled drag changes nothing, even in what can be undone. Undo takes back the whole of the move just made, and Redo reverses any Undo. | lemmas/round.stet |
 | A draft has one station and at most 26 people. Painting a cell changes no other, except that the station leaves an open one. Nothing paints over the station, and just a 27th person is refused. | draft.stet |
+| At another size, each cell and sign keeps its place from the bottom left, and new streets are open and have no signs. The one exception is the cell that gets a station that was cut off, which is an open one if there is any. That it's the nearest is only tested. | draft.stet |
+| Going larger and straight back gives just the same draft. | lemmas/resizing.stet |
 | A draft's numbers are the least soakings under its awnings, and there's none just where there's no route. Its district has its map and its signs, and its awnings are a solution of that district. | draft.stet |
 | Each of the first three verdicts is given exactly when it's the first that applies, and the person who's named is the first who's walled in. Otherwise a draft is fair just when it has no rings. The verdicts' words are only tested. | fairness.stet |
 | A player who makes no mistake can be left with just the ringed cells undecided, and is never left with any other. | fairness.stet |
@@ -135,6 +137,7 @@ A homemade link is solved in the same way, and gets the notice if that fails. Ea
 | Add a clue picks what judging every possible clue in full would, ties included. | src/fairness.tests |
 | A draft's link opens just when the draft is fair, keeps its form, and plays like any other puzzle. | src/homemade.tests, src/link.tests |
 | Which cells a drag paints on a draft, and Undo and Redo of every change to it. | src/easel.tests |
+| Where a station that's cut off goes. What the page shows after a change of size, and that one Undo takes it back. | src/draft.tests, src/resizing.tests |
 | Making by mouse, touch and keys, on a small phone too, and that it changes no marks. | src/draft_board.tests, src/sign_places.tests |
 | The numbers, rings, verdict and link on the screen are the present draft's, and no verdict slides the map. | src/verdict.tests, src/add_clue.tests, src/sharing.tests |
 | The draft is kept through reloads, two tabs at once and damage. | src/saved_draft.tests |
