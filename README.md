@@ -72,40 +72,57 @@ No number is larger, since a shortest route takes at most three cells of any 2 �
 
 ## What's proved
 
-These hold for every district, set of marks, draft and link, in any call that returns. That the calls do return is only tested.
+These hold for every district, set of marks and draft. They're about what the page works out, and "Where the proofs stop" says what that leaves out. Someone's *soaking* is the number of open cells that they enter.
+
+### Playing
 
 | What | Where, in site/src |
 |-|-|
 | The soaking that's worked out is the least over all routes, and the driest route that's found is a real route with just that soaking. | forecast.stet, routes.stet |
-| A person's range is their least soaking with the undecided cells covered, and with them open. However those cells are decided, their soaking is within it. | clues.stet |
-| A number is judged broken exactly when it's outside that range, and a sign exactly when it has too many awnings or too little room. Neither is judged broken while the marks can still lead to a solution, and the count of broken clues is exact. | clues.stet |
-| A sign's range is from the awnings marked in its street to those that it has room for. | clues.stet |
-| The remark that's chosen for a sign is "Met.", "Broken: too many." or "Broken: too little room." exactly when that's true of the marks, and otherwise there's none. Putting it in the label and the tooltip is only tested. | clues.stet |
+| A person's range runs from their least soaking with every undecided cell covered to their least with every one open. However those cells are decided, their least soaking is within it. | clues.stet |
+| A sign's range runs from the awnings marked in its street to the most that it has room for. | clues.stet |
+| A number or sign is judged broken exactly when it's outside its range. None is while the marks can still lead to a solution, and the count of broken clues is exact. | clues.stet |
+| A sign's remark is "Met.", "Broken: too many." or "Broken: too little room." exactly when that's true of the marks. Otherwise it has none. | clues.stet |
 | More marks never mend a broken clue. One that's judged met is right however the rest is decided. | clues.stet |
 | A map is judged solved exactly when the marked awnings satisfy every number and sign, and no drag is under way. | clues.stet, round.stet |
-| Any puzzle that the page can hold has exactly one solution. It never needs a guess, whichever right marks have been made so far. | puzzle.stet, solver.stet |
-| There's a nudge until all of the paving is rightly marked. Its mark is on paving, is the solution's, and isn't there already. Unless a mark is wrong, it points to a clue that the other mark would break, and for a person it has the exact range that they'd be left with. | nudge.stet |
-| The mistakes are exactly the wrong marks. If there are any, a nudge is about one of them, and says just how many there are. | puzzle.stet, nudge.stet |
+| Every puzzle that opens has exactly one solution. It never needs a guess, whichever right marks have been made so far. | puzzle.stet, solver.stet |
+| There's a nudge until every cell that takes a mark has the right one. A nudge always gives a right mark that isn't there yet. | nudge.stet |
+| If any marks are wrong, a nudge is about one of them, and says just how many there are. | puzzle.stet, nudge.stet |
+| Otherwise a nudge picks a clue that rules out the opposite mark. It may use other people's numbers to do so, and a person's range doesn't, so making that opposite mark won't always turn the clue red. | nudge.stet, solver.stet |
 | The dash has every person once. Each takes a driest route under the solution's awnings, has the right count of drops at each step, and ends on their own number. | dash.stet |
-| Only paving is ever marked, whatever was saved, and a save of the map's size keeps all of its marks on paving. A click or a key marks just its own cell, and the cells that one drag changes all had the same mark and get the same mark. | round.stet |
-| A solved map takes no more marks. Only Undo, Redo and Start over change it, and Start over clears every mark. | round.stet |
-| A canceled drag changes nothing, even in what can be undone. Undo takes back the whole of the move just made, and Redo reverses any Undo. | lemmas/round.stet |
-| A draft has one station and at most 26 people. Painting a cell changes no other, except that the station leaves an open one. Nothing paints over the station, and just a 27th person is refused. | draft.stet |
-| At another size, each cell and sign keeps its place from the bottom left, and new streets are open and have no signs. The one exception is the cell that gets a station that was cut off, which is an open one if there is any. That it's the nearest is only tested. | draft.stet |
+| A person, a building or the station is never marked, whatever was saved. A save of the map's size keeps all of its other marks. | round.stet |
+| A click or a key marks just its own cell. The cells that one drag changes all had the same mark, and all get the same mark. | round.stet |
+| A solved map takes no more marks. The only moves that change it are Undo, Redo and Start over, which clears every mark. | round.stet |
+| In a puzzle, a canceled drag changes nothing, even in what can be undone. Undo takes back the whole of the move just made, and Redo reverses any Undo. | lemmas/round.stet |
+
+### Making
+
+| What | Where, in site/src |
+|-|-|
+| A draft has one station and at most 26 people. | draft.stet |
+| Painting a cell changes no other, except that moving the station leaves its old cell open. It's refused only on the station, or for a 27th person. | draft.stet |
+| At another size, each cell and sign that still fits keeps its place from the bottom left. New streets are open and have no signs. | draft.stet |
+| A station that no longer fits takes over one cell, which is an open one if there is any. That it's the nearest is only tested. | draft.stet |
 | Going larger and straight back gives just the same draft. | lemmas/resizing.stet |
-| A draft's numbers are the least soakings under its awnings, and there's none just where there's no route. Its district has its map and its signs, and its awnings are a solution of that district. | draft.stet |
-| Each of the first three verdicts is given exactly when it's the first that applies, and the person who's named is the first who's walled in. Otherwise a draft is fair just when it has no rings. The verdicts' words are only tested. | fairness.stet |
-| A player who makes no mistake can be left with just the ringed cells undecided, and is never left with any other. | fairness.stet |
+| Each person's number is their least soaking under the draft's awnings. They have no number exactly when they're walled in. | draft.stet |
+| The district that's made from a draft has the same map and signs, and all of its numbers and counts are right for the draft's awnings. | draft.stet |
+| A draft's verdict is the first that applies of: no person, someone walled in, no awning, ringed cells, and fair. If several people are walled in, it picks the first. Its words are only tested. | fairness.stet |
+| The rings are on exactly the cells that following every nudge would leave undecided. So a draft can have rings even though it has only one solution. | fairness.stet |
 | A fair draft's district is a puzzle, whose one solution is the draft's awnings. | fairness.stet |
-| A worker's verdict is only ever given out for the draft that it judged. | fairness.stet |
-| Add a clue only chooses a street that has no sign, or an open cell with a way home while there's a seat. That it chooses the best, or any, is only tested. | fairness.stet |
-| A link has at most 94 letters, digits and hyphens. It's never read as another map or with other clues, and once it's cut short it isn't read at all. | link.stet, lemmas/link.stet |
+| A verdict that's reached in the background is never given for any other draft. | fairness.stet |
+| Add a clue only chooses a street that has no sign, or an open cell for a person who can reach the station and isn't the 27th. That it chooses the best clue, or any at all, is only tested. | fairness.stet |
+| A homemade link has at most 94 letters, digits and hyphens after `?play=`. If it arrives unchanged, it's never read as another map or with other clues. If it's cut short, it isn't read at all. | link.stet, lemmas/link.stet |
 | A homemade puzzle that opens is from 4 × 4 to 8 × 8, and has one station, 1 to 26 people and an awning. That a fair draft's link does open is only tested. | homemade.stet |
 
 ### Where the proofs stop
 
-- **At some short definitions:** which cells are neighbors, what a cell costs, how a street is counted, and the two extreme layouts. brute_force.tests checks those by walking every route and trying every layout of the lessons.
-- **At values.** Nothing is proved of game.stet or maker.stet, which pass those values between the rules, the browser's storage and the views, or of what the views draw.
+These are only tested:
+
+- **That an answer comes.** The proofs don't rule out a panic, or work that never ends.
+- **The page itself:** what's drawn, what a press leads to, which puzzle an address opens, saving, and keeping tabs in step (the views, game.stet, maker.stet, levels.stet and progress.stet).
+- **Which cells a drag reaches,** in a puzzle or a draft.
+- **Undo, Redo and canceling a drag in a draft,** including Undo of a change of size or a remix (easel.stet).
+- **Some short definitions that the proofs rest on:** which cells are neighbors, what a cell costs, how a street is counted, what it means to cover or open every undecided cell, and which of a draft's cells are awnings. brute_force.tests checks the first four by walking every route and trying every layout of the lessons.
 
 ## What's checked as it runs
 
@@ -121,7 +138,7 @@ A homemade link is solved in the same way, and gets the notice if that fails. Ea
 | The verdicts, badges, ranges, counts and signs' words on the screen are those of the player's marks. | src/brute_force.tests, src/map.tests |
 | A link goes on giving the same district, for the lessons and for the first ten and the last in each weather. | src/links.tests |
 | The generator's districts aren't refused, and have no two signs on a street or two people of one name. | src/generator.tests |
-| A nudge's other words, and the shortcut that it draws. An open nudge is always the one for the current marks. | src/nudge.tests, src/nudge_card.tests, and the `tested claim` in src/game.stet |
+| A nudge's words, apart from its count of wrong marks, and the shortcut that it draws. An open nudge is always the one for the current marks. | src/nudge.tests, src/nudge_card.tests, and the `tested claim` in src/game.stet |
 | One press of a key gives one stage of a nudge, and other keys repeat. | src/nudge_card.tests |
 | The order of the marks that clicks go through, just which cells a drag paints, and undoing several moves in a row. | src/round_model.tests |
 | The dash's timing and drawing, and the train. | src/dash.tests |
