@@ -1,4 +1,4 @@
-import test_tabs { css, open_tab }
+import test_tabs { BrowserTab, css, open_tab, role, wait }
 import ./draft { Draft }
 import ./fairness { judge }
 import ./generator { Weather }
@@ -8,6 +8,15 @@ import ./making { click_signs, draw, link, picture, rings, signs, verdict }
 import ./playing { click_cells, open_level, wait_for_map }
 
 const fair = "Fair: one solution, and no guessing."
+const fair_picture = ".AAP/PP.A/##.A/SA.."
+const fair_link = "home-ppp2-43pp-xxpp-sppp-xxx1-x21x"
+
+// This waits until another press wouldn't make a double click.
+fn remix_asks(tab: BrowserTab) -> Bool {
+  tab.click("Remix")
+  wait(1s)
+  tab.count(role(:dialog, "Replace your draft?")) == 1
+}
 
 test "every lesson, and a district in each weather, makes a fair draft with the same clues" {
   lesson_puzzles = List.filled_by(lessons.size, at => Level.lesson(at + 1).puzzle())
@@ -77,4 +86,29 @@ test "a homemade district is remixed into the draft that it came from" with test
   tab.click("Remix")
   expect picture(tab) == ".AAP/PP.A/##.A/SA.."
   expect link(tab) == "home-ppp2-43pp-xxpp-sppp-xxx1-x21x"
+}
+
+test "Remix asks before it replaces a drawing, and Keep it or Escape changes nothing"
+    with test_tabs {
+  set_time_limit(120s)
+  tab = open_tab("/?make")
+  draw(tab, fair_picture)
+  click_signs(tab, "4 B C")
+  tab.visit("/?play=drizzle-1")
+  wait_for_map(tab)
+  click_cells(tab, "A1 B1 C1 D2 A3 B3 C3 C4 E5")
+  expect remix_asks(tab)
+  if each(true, false) { tab.click("Keep it") } else { tab.press("escape") }
+  expect tab.texts(css("h2")) == ["Drizzle 1"] and tab.texts(css(".standing")) == ["Solved"]
+  expect tab.is_focused("Remix")
+
+  tab.visit("/?make")
+  expect picture(tab) == fair_picture and link(tab) == fair_link
+  tab.visit("/?play=drizzle-1")
+  wait_for_map(tab)
+  expect remix_asks(tab)
+  tab.click("Replace it")
+  expect picture(tab) == "AAA.P/.#PA./AAA.P/PPA.#/#P.SA"
+  tab.click("Undo")
+  expect picture(tab) == fair_picture and link(tab) == fair_link
 }
