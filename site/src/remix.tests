@@ -1,5 +1,7 @@
+import json
 import test_tabs { BrowserTab, css, open_tab, role, wait }
-import ./draft { Draft }
+import ./draft { Draft, Plot }
+import ./drafts { draft_from }
 import ./fairness { judge }
 import ./generator { Weather }
 import ./helpers { first_puzzle }
@@ -10,6 +12,13 @@ import ./playing { click_cells, open_level, wait_for_map }
 const fair = "Fair: one solution, and no guessing."
 const fair_picture = ".AAP/PP.A/##.A/SA.."
 const fair_link = "home-ppp2-43pp-xxpp-sppp-xxx1-x21x"
+const draft_key = "driest-way-home-draft"
+
+fn solve_fair_link() -> BrowserTab {
+  tab = open_level(fair_link)
+  click_cells(tab, "B1 C1 D2 D3 B4")
+  tab
+}
 
 // This waits until another press wouldn't make a double click.
 fn remix_asks(tab: BrowserTab) -> Bool {
@@ -81,9 +90,8 @@ test "Undo brings back the draft that a remix replaced, even one from another vi
 }
 
 test "a homemade district is remixed into the draft that it came from" with test_tabs {
-  tab = open_level("home-ppp2-43pp-xxpp-sppp-xxx1-x21x")
-  click_cells(tab, "B1 C1 D2 D3 B4")
-  tab.click("Remix")
+  tab = solve_fair_link()
+  expect not remix_asks(tab)
   expect picture(tab) == ".AAP/PP.A/##.A/SA.."
   expect link(tab) == "home-ppp2-43pp-xxpp-sppp-xxx1-x21x"
 }
@@ -111,4 +119,63 @@ test "Remix asks before it replaces a drawing, and Keep it or Escape changes not
   expect picture(tab) == "AAA.P/.#PA./AAA.P/PPA.#/#P.SA"
   tab.click("Undo")
   expect picture(tab) == fair_picture and link(tab) == fair_link
+}
+
+test "Remix doesn't ask about the draft that's just been played" with test_tabs {
+  tab = open_tab("/?make")
+  draw(tab, fair_picture)
+  click_signs(tab, "4 B C")
+  tab.click("Play it")
+  click_cells(tab, "B1 C1 D2 D3 B4")
+  expect not remix_asks(tab) and link(tab) == fair_link
+}
+
+// The drafts that could be lost differ as little as they can from those that couldn't.
+test "Remix replaces a draft unasked just when there's nothing to lose" with test_tabs {
+  remixed = draft_from(fair_picture, signs: "4BC")
+  var draft = each(Draft(4), Draft(8), copy remixed)
+  touch = each("none", "sign", "size", "awning", "building", "person", "station")
+  match touch {
+    "none" => {}
+    "sign" => draft.toggle_sign(0)
+    "size" => draft = draft.resized(5)
+    else => expect draft.paint(0, Plot.from_name(touch) else panic("no such plot"))
+  }
+
+  // It's drawn in another tab, which this one may not have heard from yet.
+  tab = solve_fair_link()
+  tab.store(:unsent, draft_key, json.encode(draft), is_heard: each(true, false))
+  is_at_stake = draft != Draft(draft.side) and draft != remixed
+  expect remix_asks(tab) == is_at_stake
+  expect tab.stored(:unsent, draft_key) == json.encode(if is_at_stake { draft } else { remixed })
+  if is_at_stake { tab.click("Replace it") }
+  expect link(tab) == fair_link
+  tab.click("Undo")
+  expect tab.stored(:unsent, draft_key) == json.encode(draft)
+}
+
+type Dismissal = keep | escape | enter | close | click_outside | back | start_over_elsewhere
+
+test "whatever else ends Remix's question, the draft is kept" with test_tabs {
+  tab = open_level("lesson-1")
+  click_cells(tab, "A2 A3 B3 C3")
+  for name in ["Puzzles", "Make your own", "First Street: no sign"] { tab.click(name) }
+  before = tab.stored(:unsent, draft_key)
+  for name in ["Puzzles", "Lesson 1: Not a drop, solved"] { tab.click(name) }
+  expect remix_asks(tab)
+  match each(Dismissal.all) {
+    :keep => tab.click("Keep it")
+    :escape => tab.press("escape")
+    :enter => tab.press("enter")
+    :close => tab.click("Close")
+    :click_outside => {
+      tab.point_at(role(:dialog), -20.0, -20.0)
+      tab.pointer_down()
+      tab.pointer_up()
+    }
+    :back => tab.back()
+    :start_over_elsewhere => open_level("lesson-1").click("Start over")
+  }
+
+  expect tab.count(role(:dialog)) == 0 and tab.stored(:unsent, draft_key) == before
 }
