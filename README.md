@@ -37,6 +37,7 @@ It's written in Stet, whose pages are experimental. It has only been tried in Ch
 15. Only a fair draft has a link. It opens just that district, whose solution is just the draft's awnings, and the same district always has the same link. A link that's cut short, or whose district couldn't be drawn or wouldn't be called fair, names no puzzle.
 16. There's one draft, which is kept through reloads and across tabs as marks are. Undo and Redo cover every change to it, including its size, Start over and Remix. Making never changes a puzzle's marks.
 17. Choosing another size keeps the drawing, fixed at the bottom left, and each sign stays with its street. A larger size adds open rows at the top and open columns on the right, with no signs. A smaller one takes them off without asking, with what's on them and their signs, and only Undo brings those back. So going larger and straight back gives just the same draft and link. Choosing the present size does nothing, and Start over keeps the size.
+18. Remix never replaces a drawing without its maker's say. It asks "Replace your draft?", unless the draft is blank, as Start over leaves it, or is already just what Remix would give. Only Replace it goes on. Keep it, Escape or closing the question changes nothing.
 
 The brief left these open, and they were decided here:
 
@@ -159,6 +160,7 @@ A homemade link is solved in the same way, and gets the notice if that fails. Ea
 | The numbers, rings, verdict and link on the screen are the present draft's, and no verdict slides the map. | src/verdict.tests, src/add_clue.tests, src/sharing.tests |
 | The draft is kept through reloads, two tabs at once and damage. | src/saved_draft.tests |
 | Remix gives a fair draft of the same district. A generated district with over 26 people would have no Remix, but none has been seen. | src/remix.tests, src/generator.tests |
+| Remix asks just when there's a drawing to lose, and keeps it unless Replace it is pressed. | src/remix.tests |
 | On the slowest 8 × 8 drafts that a search found, Add a clue takes under two seconds and painting doesn't hold up the page. | test/making_speed.py |
 
 Links and saved marks name a district by its weather and number. So a change to generator.stet, or to what solver.stet can deduce, can change what they refer to, and links.tests is there to stop that. A homemade link holds its whole district, but would stop opening if the solver could deduce less.
@@ -169,5 +171,6 @@ The page uses the look, icons, dialog, tooltips, shortcuts and extra/undo, and w
 
 - **widgets/list_keys on the map,** since it moves along one axis, and the map has two.
 - **extra/zoomable,** since a drag paints here, and the largest map fits a phone.
+- **dialog.confirm** for Remix's question, since it has no Close button and ignores a click outside, unlike the page's other dialogs.
 - **Tabs and menus,** since the puzzles fit in one dialog, where progress in every weather shows at once.
 - **Toasts,** since a hint has to stay while it's being thought about, and the notice of a lost save has to stay for a whole level without covering any of it. A remark such as "No one clue helps." has to go when the draft changes, and on a phone a toast would cover the brushes.

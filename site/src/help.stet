@@ -61,7 +61,7 @@ view Making() {
     " and send it to a friend. The link doesn't hold your awnings."
   </p>
   <p>
-    "On your map, the arrow keys move and Space paints with the brush. A, O, B, P and S paint an awning, open, a building, a person and the station. Shift+Tab goes from there to the signs, where the arrows and Space work too. Undo takes back any change, even a new size or a remix."
+    "On your map, the arrow keys move and Space paints with the brush. A, O, B, P and S paint an awning, open, a building, a person and the station. Shift+Tab goes from there to the signs, where the arrows and Space work too. Until a reload, Undo takes back any change, even a new size or a remix."
   </p>
 }
 

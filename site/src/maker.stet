@@ -74,10 +74,14 @@ task open_or_leave {
   @is_open = game.is_making
 }
 
-// Another tab's draft replaces this one, along with its history, so that Undo can't erase its work.
 task follow_other_tabs {
   restart on @saved_draft
 
+  adopt_saved()
+}
+
+// Another tab's draft replaces this one, along with its history, so that Undo can't erase its work.
+fn adopt_saved() {
   if @saved_draft != @draft { change(it => it = Easel(@saved_draft)) }
 }
 
@@ -110,9 +114,16 @@ pub fn resize(side: DraftSide) {
 
 pub fn start_over() { change(it => it.start_over()) }
 
-pub fn remix(solved: Draft) {
+// Returns false, and leaves the draft alone, if a drawing would be lost without its maker's say.
+pub fn remix(solved: Draft, is_agreed: Bool) -> Bool {
+  // Another tab may have drawn something that this one hasn't heard of yet.
+  @saved.read_again()
+  adopt_saved()
+  if not (is_agreed or @easel.is_blank() or @draft == solved) { return false }
+
   change(it => it.swap_in(solved))
   router.push("?make")
+  true
 }
 
 pub fn undo() { change(it => it.undo()) }

@@ -78,7 +78,8 @@ test "Undo brings back the draft that a remix replaced, even one from another vi
   tab.click("Lesson 5: Follow the leader")
   if each(false, true) { tab.reload() }
   click_cells(tab, "B1 C1 D1 E2 E3 B4 E4 D5")
-  tab.click("Remix")
+  expect remix_asks(tab)
+  tab.click("Replace it")
   expect verdict(tab) == fair and picture(tab).starts_with("PAAAP/")
 
   tab.click("Undo")
@@ -178,4 +179,16 @@ test "whatever else ends Remix's question, the draft is kept" with test_tabs {
   }
 
   expect tab.count(role(:dialog)) == 0 and tab.stored(:unsent, draft_key) == before
+}
+
+test "Remix asks about a drawing that the browser couldn't save" with test_tabs {
+  tab = solve_fair_link()
+  for name in ["Puzzles", "Make your own", "4 × 4"] { tab.click(name) }
+  tab.set_storage_full(true)
+  click_cells(tab, "A1")
+  tab.back()
+  expect remix_asks(tab)
+  tab.click("Keep it")
+  tab.forward()
+  expect picture(tab) == "A.../..../..../S..."
 }

@@ -2,6 +2,7 @@ import icons { Icon }
 import ./draft { Draft }
 import ./game
 import ./maker
+import ./modal { Modal }
 
 pub view SolvedCard() {
   <section class="card stack solved">
@@ -15,10 +16,27 @@ pub view SolvedCard() {
       }
       <button on.click={game.play_dash()}><Icon name={icons.footprints}/>"Run again"</button>
       if Draft.of(game.district, game.current.puzzle.answer) is some(draft) {
-        <button on.click={maker.remix(draft)}><Icon name={icons.paintbrush}/>"Remix"</button>
+        <Remix key={game.level.slug()} solved={draft}/>
       }
     </div>
   </section>
+}
+
+view Remix(solved: Draft) {
+  var is_asking = false
+
+  fn remix(is_agreed: Bool) { @is_asking = not maker.remix(solved, is_agreed) }
+
+  <button on.click={remix(is_agreed: false)}><Icon name={icons.paintbrush}/>"Remix"</button>
+  if @is_asking {
+    <Modal title="Replace your draft?" on.close={@is_asking = false}>
+      <p>"There's only one draft. Undo can bring yours back, but not after a reload."</p>
+      <div class="row">
+        <button autofocus on.click={@is_asking = false}>"Keep it"</button>
+        <button class="primary" on.click={remix(is_agreed: true)}>"Replace it"</button>
+      </div>
+    </Modal>
+  }
 }
 
 fn tally() -> Text {
