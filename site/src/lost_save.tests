@@ -1,6 +1,6 @@
 // A save that can't be read isn't salvaged, but the player is told.
 import test_tabs { BrowserTab, css, open_tab, role, wait }
-import ./playing { click_cells, drawing, open_level, wait_for_map }
+import ./playing { click_cells, cut_save, drawing, open_level, wait_for_map }
 
 with test_tabs
 
@@ -100,4 +100,23 @@ test "a visit to the draft is told too, until a reload or a puzzle" {
   }
 
   expect not is_told(tab) and ticks(tab).is_empty()
+}
+
+test "a second tab takes nothing from one that was open when its save was damaged" {
+  first = open_level("lesson-1")
+  click_cells(first, "A2 A3 B3 C3")
+  first.click("Next puzzle")
+  wait(1s)
+  click_cells(first, "A1 A2")
+  cut_save(first, save_key)
+  second = open_level("lesson-3")
+  expect not is_told(second) and first.is_enabled("Undo")
+  for _ in 0..2 {
+    expect drawing(first) == "A.p#/A#.p/.#+#/..S#" and ticks(first) == ["1"] and not is_told(first)
+    first.reload()
+  }
+
+  second.visit("/?play=lesson-2")
+  second.click("Start over")
+  expect drawing(first) == "..p#/.#.p/.#+#/..S#"
 }

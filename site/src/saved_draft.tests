@@ -1,6 +1,6 @@
 import test_tabs { open_tab, role }
-import ./making { click_signs, draw, picture, signs }
-import ./playing { cell, click_cells, drawing, open_level }
+import ./making { click_signs, draw, link, picture, signs }
+import ./playing { cell, click_cells, cut_save, drawing, open_level }
 
 with test_tabs
 
@@ -77,6 +77,25 @@ test "a tab that's open when its draft is damaged loses nothing, and so says not
   expect tab.count(role(:alert)) == 0
   tab.reload()
   expect tab.count(role(:alert)) == 0 and picture(tab) == "AA.../...../...../...../S...."
+}
+
+test "a second tab takes nothing from one that was open when its draft was damaged" {
+  first = open_tab("/?make")
+  draw(first, ".AAP/PP.A/##.A/SA..")
+  click_signs(first, "4 B C")
+  cut_save(first, draft_key)
+  second = open_tab("/?make")
+  for _ in 0..2 {
+    for tab in [first, second] {
+      expect picture(tab) == ".AAP/PP.A/##.A/SA.." and tab.count(role(:alert)) == 0
+      expect link(tab) == "home-ppp2-43pp-xxpp-sppp-xxx1-x21x"
+    }
+
+    first.reload()
+  }
+
+  second.click("Start over")
+  expect picture(first) == "..../..../..../S..."
 }
 
 test "painting goes on when the browser can't save" {
