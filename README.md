@@ -26,7 +26,7 @@ It's written in Stet, whose pages are experimental. It has only been tried in Ch
 4. One press of a key never gives more than one stage of a nudge, however long it's held. That goes for N, and for a key on the nudge button.
 5. A sign's color, badge and words always agree with each other and with the marks. A met sign is green, has a tick and adds "Met." to its tooltip and spoken label. A broken one is red, has an exclamation mark and adds "Broken: too many." or "Broken: too little room." Any other has no badge, and adds nothing.
 6. A link always gives the same puzzle, and a save that can be read keeps its marks and ticks.
-7. A save that can't be read isn't salvaged. Every puzzle starts afresh, and the visit that finds it says so, until the level is changed or the page is reloaded. An earlier build's save that it had replaced doesn't come back. A tab that's already open loses nothing, and so shows no notice.
+7. A tab that's open loses nothing to a damaged save, even through a reload, and so shows no notice. It puts the save back as soon as it hears of the damage, or else as it's closed or reloaded. With no tab open, a save that can't be read isn't salvaged. Every puzzle starts afresh, and the visit that finds it says so, until the level is changed or the page is reloaded. An earlier build's save that it had replaced doesn't come back.
 8. Start over doesn't ask first, since Undo takes it back. It's always on one line with Undo and Redo.
 9. Every column has its letter below the map and every row its number on the right, opposite the signs. An 8 × 8 map fits a window 320 pixels wide, with cells at least 32 across.
 10. Every drop on a hint's route shows whole, and covers no person's number or badge.
@@ -44,6 +44,7 @@ The brief left these open, and they were decided here:
 - People step up, down, left and right, and can't enter buildings.
 - The cell that someone starts on isn't counted, and nor is the station, which has a roof. That roof isn't an awning.
 - Everyone stands in the open, so entering another person's cell costs 1.
+- A visit may start afresh while an open tab is asleep. When that tab wakes it puts back what was lost, and the notice goes. A puzzle that was marked meanwhile, or a draft that was drawn, is a real change and carries across like any other.
 - A street is a whole row or column, even where a building interrupts it. Its sign turns red at too many awnings, or too little room for them.
 
 So were these, about drafts:
@@ -120,7 +121,7 @@ These hold for every district, set of marks and draft. They're about what the pa
 These are only tested:
 
 - **That an answer comes.** The proofs don't rule out a panic, or work that never ends.
-- **The page itself:** what's drawn, what a press leads to, which puzzle an address opens, saving, and keeping tabs in step (the views, game.stet, maker.stet, levels.stet and progress.stet).
+- **The page itself:** what's drawn, what a press leads to, which puzzle an address opens, saving, and keeping tabs in step (the views, game.stet, maker.stet, levels.stet, progress.stet and save_keeper.stet).
 - **Which cells a drag reaches,** in a puzzle or a draft.
 - **Undo, Redo and canceling a drag in a draft,** including Undo of a change of size or a remix (easel.stet).
 - **Some short definitions that the proofs rest on:** which cells are neighbors, what a cell costs, how a street is counted, what it means to cover or open every undecided cell, and which of a draft's cells are awnings. brute_force.tests checks the first four by walking every route and trying every layout of the lessons.
@@ -151,6 +152,7 @@ A homemade link is solved in the same way, and gets the notice if that fails. Ea
 | Every drop shows whole, and covers no number or badge. | src/trail.tests |
 | Undo, Redo and Start over stay on one line. | src/toolbar.tests |
 | The player is told just when their save can't be read. The notice is an alert, but no real screen reader has been tried. | src/lost_save.tests |
+| An open tab loses no marks, ticks or draft to a damaged save, whether another tab opens or it's reloaded or closed. | src/open_tabs.tests |
 | Marks, solved levels and the draft outlast a browser that's killed. | test/crash.py |
 | Add a clue picks what judging every possible clue in full would, ties included. | src/fairness.tests |
 | A draft's link opens just when the draft is fair, keeps its form, and plays like any other puzzle. | src/homemade.tests, src/link.tests |
@@ -164,6 +166,8 @@ A homemade link is solved in the same way, and gets the notice if that fails. Ea
 | On the slowest 8 × 8 drafts that a search found, Add a clue takes under two seconds and painting doesn't hold up the page. | test/making_speed.py |
 
 Links and saved marks name a district by its weather and number. So a change to generator.stet, or to what solver.stet can deduce, can change what they refer to, and links.tests is there to stop that. A homemade link holds its whole district, but would stop opening if the solver could deduce less.
+
+An open tab takes any save that it can't read for damage. So a later build that saves what this one can't read has to use another key.
 
 ## Stet's parts
 

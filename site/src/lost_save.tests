@@ -17,9 +17,9 @@ fn ticks(tab: BrowserTab) -> List<Text> {
   solved
 }
 
-// `earlier` is what an earlier build saved.
+// `earlier` is what an earlier build saved. The planter has seen no save, so it can't mend one.
 fn open_with(address: Str, save: Str?, earlier: Str? = none) -> BrowserTab {
-  planter = open_level("lesson-1")
+  planter = open_tab("/?make")
   planter.store(:local, save_key, earlier)
   planter.store(:unsent, save_key, save)
   planter.close()

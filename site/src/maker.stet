@@ -9,10 +9,19 @@ import ./fairness { Fairness, Judgment, best_clue, judge, plain_fault }
 import ./game
 import ./link { link_to }
 import ./names { cell_name, street_name }
+import ./save_keeper { save_keeper }
+
+const save_key = "driest-way-home-draft"
 
 // It's kept apart from the marks, so that neither damage nor a race between tabs can cost both.
-live saved = storage.slot<Draft?>("driest-way-home-draft", none, area: :unsent)
-live saved_draft = @saved.value else Draft()
+live saved = storage.slot<Draft?>(save_key, none, area: :unsent)
+live kept = save_keeper(save_key, @saved, restored, on.mended: @was_lost = false)
+live saved_draft = @kept.value else Draft()
+
+// Start over saves a blank draft. Only a visit that starts afresh after damage saves none.
+fn restored(found: Draft?, known: Draft?) -> Draft? {
+  if found is none { known } else { found }
+}
 
 // Whether to tell the maker that their draft couldn't be read.
 pub var was_lost = @saved.is_unreadable
@@ -61,8 +70,7 @@ var is_open = false
 task open_or_leave {
   restart on game.is_making
 
-  // This replaces a draft that can't be read, so that the next visit isn't told of it again.
-  if game.is_making and @was_lost { @saved.set(@draft) }
+  if game.is_making and @was_lost { @kept.replace_unreadable() }
 
   if @is_open and not game.is_making {
     @was_lost = false
@@ -82,7 +90,8 @@ task follow_other_tabs {
 
 // Another tab's draft replaces this one, along with its history, so that Undo can't erase its work.
 fn adopt_saved() {
-  if @saved_draft != @draft { change(it => it = Easel(@saved_draft)) }
+  latest = @saved_draft
+  if latest != @draft { change(it => it = Easel(latest)) }
 }
 
 pub fn choose_brush(chosen: Plot) { @brush = chosen }

@@ -3,6 +3,7 @@ import json { Json }
 import storage
 import ./levels { Level }
 import ./marks { Mark }
+import ./save_keeper { save_keeper }
 
 data Progress {
   last_played: Text = "",
@@ -12,6 +13,17 @@ data Progress {
 
 Progress is Json
 
+// No move takes a level or a tick out of a save, not even Start over, so one that's gone was lost.
+fn restored(found: Progress, known: Progress) -> Progress {
+  var whole = copy found
+  for slug, marks in known.marks {
+    if not whole.marks.has(slug) { whole.marks[slug] = marks }
+  }
+
+  whole.solved.extend(known.solved.filter(slug => not found.solved.has(slug)))
+  whole
+}
+
 const save_key = "driest-way-home"
 
 // Only `:unsent` outlasts a browser that's killed. Earlier builds saved in `:local`, and a player
@@ -20,6 +32,7 @@ var is_local_replaced = Storage.get(:unsent, save_key) is not none
 live saved_locally = storage.slot(save_key, Progress {})
 live carried_over = if @is_local_replaced { Progress {} } else { @saved_locally.value }
 live saved = storage.slot(save_key, @carried_over, area: :unsent)
+live kept = save_keeper(save_key, @saved, restored, on.mended: dismiss_loss())
 
 // Whether to tell the player that their save couldn't be read. It's a var, since the visit soon
 // writes one that can be.
@@ -31,16 +44,19 @@ pub var was_lost = if @is_local_replaced {
 
 pub fn dismiss_loss() { @was_lost = false }
 
-pub fn last_played() -> Level { Level.from_slug(@saved.value.last_played) else :lesson(1) }
+pub fn last_played() -> Level { Level.from_slug(@kept.value.last_played) else :lesson(1) }
 
-pub fn marks_for(level: Level) -> List<Mark> { @saved.value.marks.get(level.slug()) else [] }
+pub fn marks_for(level: Level) -> List<Mark> { @kept.value.marks.get(level.slug()) else [] }
 
 // This stays true if the level is started over.
-pub fn has_solved(level: Level) -> Bool { @saved.value.solved.has(level.slug()) }
+pub fn has_solved(level: Level) -> Bool { @kept.value.solved.has(level.slug()) }
 
 pub fn note_visit(level: Level) { @saved.change(it => it.last_played = level.slug()) }
 
 pub fn save(level: Level, marks: [Mark], is_solved: Bool) {
+  // After a fresh start, a map that nobody has marked mustn't replace a sleeping tab's marks.
+  if marks_for(level).is_empty() and marks.all(mark => mark == :undecided) { return }
+
   @saved.change(it => {
     it.marks[level.slug()] = marks
     if is_solved and not it.solved.has(level.slug()) { it.solved.push(level.slug()) }
