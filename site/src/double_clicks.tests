@@ -1,7 +1,8 @@
 // The first half of a double click can uncover the map, or Remix's question, under the second.
+import random
 import test_tabs { BoundingBox, BrowserTab, css, open_blank_tab, role, wait }
 import ./making { click_signs, draw, link, picture }
-import ./playing { cell, click_cells, drawing, open_level }
+import ./playing { cell, click_cells, drawing }
 
 with test_tabs
 
@@ -71,4 +72,83 @@ test "two quick clicks or taps on a cell count as two" {
   tab = open_device("/?play=lesson-2", is_phone)
   double_press(tab, cell("A1"), is_phone, gap: 100ms)
   expect tab.is_visible("A1: open")
+}
+
+fn saves(tab: BrowserTab) -> (Text?, Text?) {
+  progress = tab.stored(:unsent, "driest-way-home")?.cut_text(`"marks"`).1
+  (progress.map(it => "{it}"), tab.stored(:unsent, "driest-way-home-draft"))
+}
+
+test "no double click or tap that begins on a dialog changes what's under it" {
+  set_time_limit(120s)
+  (address, is_phone) = (each("/?make", "/?play=lesson-5"), each(false, true))
+  var rng = random.new(address.size)
+  tab = open_device(address, is_phone)
+  click_cells(tab, "B1")
+  (before, board) = (saves(tab), tab.bounding_box(css(".board")))
+  drift = if is_phone { 20.0 } else { 4.0 }
+  for opener in ["Puzzles", "How to play"] {
+    for _ in 0..8 {
+      wait(1s)
+      tab.click(opener)
+      wait(1s)
+      x = board.x + drift + rng.float() * (board.width - 2.0 * drift)
+      y = board.y + rng.float() * board.width
+      press_at(tab, Spot { x, y }, is_phone)
+      wait(Duration.from_ms(rng.below(450)))
+      press_at(tab, Spot { x: x + rng.float() * drift, y: y - rng.float() * drift }, is_phone)
+      expect saves(tab) == before
+      tab.press("escape")
+    }
+  }
+}
+
+test "nor does one that begins on a sign's place and strays onto a cell" {
+  set_time_limit(120s)
+  is_phone = each(false, true)
+  tab = open_device("/?make", is_phone)
+  box = tab.bounding_box(cell("A1"))
+  for x in [box.x - 4.0, box.x + 4.0] { press_at(tab, Spot { x, y: middle(box).y }, is_phone) }
+  expect picture(tab) == "...../...../...../...../S...."
+}
+
+test "nor one on a solved map's buttons, and one on Remix doesn't answer its question" {
+  set_time_limit(120s)
+  is_phone = each(false, true)
+  tab = open_device("/?make", is_phone)
+  click_cells(tab, "B1")
+  tab.visit("/?play=lesson-1")
+  click_cells(tab, "A2 A3 B3 C3")
+  before = saves(tab)
+  for answer in ["Keep it", "Close", "Replace it"] {
+    tab.hover("Remix")
+    double_press(tab, "Remix", is_phone, gap: 300ms)
+    expect tab.is_visible("Replace your draft?") and saves(tab) == before
+    double_press(tab, answer, is_phone, gap: 300ms)
+  }
+
+  expect picture(tab) == "P#P./A##./AAA./##S#"
+  before_playing = saves(tab)
+  tab.hover("Play it")
+  double_press(tab, "Play it", is_phone, gap: 300ms)
+  tab.visit("/?play=lesson-1")
+  tab.hover("Next puzzle")
+  double_press(tab, "Next puzzle", is_phone, gap: 300ms)
+  expect tab.address() == "/?play=lesson-2" and saves(tab) == before_playing
+}
+
+test "a press that comes half a second later, or on another cell, is a press of its own" {
+  set_time_limit(120s)
+  is_phone = each(false, true)
+  tab = open_device("/?play=lesson-2", is_phone)
+  tab.click("Puzzles")
+  wait(1s)
+  spot = middle(tab.bounding_box("Make your own"))
+  press_at(tab, spot, is_phone)
+  press_at(tab, middle(tab.bounding_box(cell("E5"))), is_phone)
+  expect tab.is_visible("E5: awning")
+
+  tab.click("Puzzles")
+  double_press(tab, "Make your own", is_phone, gap: 550ms)
+  expect picture(tab).bytes.count(symbol => symbol == 'A') == 2
 }
