@@ -38,6 +38,7 @@ It's written in Stet, whose pages are experimental. It has only been tried in Ch
 16. There's one draft, which is kept through reloads and across tabs as marks are. Undo and Redo cover every change to it, including its size, Start over and Remix. Making never changes a puzzle's marks.
 17. Choosing another size keeps the drawing, fixed at the bottom left, and each sign stays with its street. A larger size adds open rows at the top and open columns on the right, with no signs. A smaller one takes them off without asking, with what's on them and their signs, and only Undo brings those back. So going larger and straight back gives just the same draft and link. Choosing the present size does nothing, and Start over keeps the size.
 18. Remix never replaces a drawing without its maker's say. It asks "Replace your draft?", unless the draft is blank, as Start over leaves it, or is already just what Remix would give. Only Replace it goes on. Keep it, Escape or closing the question changes nothing.
+19. No part of a double click or tap that begins off the map paints it, or answers a question that it opened. A press counts as the second half if it comes within half a second of the first's release, and within 10 pixels of it, or 30 for a finger or a pen. Two quick clicks on a cell still count as two.
 
 The brief left these open, and they were decided here:
 
@@ -146,6 +147,7 @@ A homemade link is solved in the same way, and gets the notice if that fails. Ea
 | The dash's timing and drawing, and the train. | src/dash.tests |
 | Painting by mouse, touch and keys, saving, and two tabs at once. | src/app.tests, src/progress.tests |
 | A drag is over once its pointer is up, whatever interrupted it. | src/interruptions.tests, test/lost_release.py |
+| A double click or tap that begins off the map changes no mark or draft, and doesn't answer Remix's question. | src/double_clicks.tests |
 | No move slides the map under the pointer, and no tooltip takes a click. | src/steady_map.tests, src/tooltips.tests |
 | A hint's gauge can be read on a small phone. | src/range_card.tests |
 | Every street's letter or number shows, nothing at the map's edges overlaps, and the largest map fits a small phone. | src/map.tests |

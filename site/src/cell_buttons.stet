@@ -1,5 +1,6 @@
 // A clear button over each cell of the drawing, for the pointer, the keys and screen readers.
 import browser
+import ./double_press
 
 const main_button = 0
 const right_button = 2
@@ -28,6 +29,7 @@ pub view CellButtons(
   fn press(cell: Int, pointer: PointerEvent) {
     if @painter is some(id) and id != pointer.id { return }
     if pointer.button != main_button and pointer.button != right_button { return }
+    if double_press.is_stray(pointer) { return }
     (@cursor, @painter) = (cell, pointer.id)
     on.press(Press { cell, is_right_click: pointer.button == right_button })
   }

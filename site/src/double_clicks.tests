@@ -83,7 +83,8 @@ test "no double click or tap that begins on a dialog changes what's under it" {
   set_time_limit(120s)
   (address, is_phone) = (each("/?make", "/?play=lesson-5"), each(false, true))
   var rng = random.new(address.size)
-  tab = open_device(address, is_phone)
+  tab = open_device("/", is_phone)
+  tab.visit(address)
   click_cells(tab, "B1")
   (before, board) = (saves(tab), tab.bounding_box(css(".board")))
   drift = if is_phone { 20.0 } else { 4.0 }
@@ -98,7 +99,7 @@ test "no double click or tap that begins on a dialog changes what's under it" {
       wait(Duration.from_ms(rng.below(450)))
       press_at(tab, Spot { x: x + rng.float() * drift, y: y - rng.float() * drift }, is_phone)
       expect saves(tab) == before
-      tab.press("escape")
+      if tab.address() == address { tab.press("escape") } else { tab.back() }
     }
   }
 }
