@@ -1,12 +1,14 @@
 // Which cells a drag paints, in the page.
+import json
+import random
 import test_tabs { BrowserTab, css, open_tab }
+import ./draft { Draft, Plot }
+import ./drafts { draft_from }
 import ./making { draw, picture, remark }
-import ./playing { drawing, open_level }
+import ./paths { Spot, cells_on, in_steps, random_path }
+import ./playing { click_cells, drawing, open_level }
 
 with test_tabs
-
-// A point in cells from the map's top left corner, so the middle of A1 is (0.5, 0.5).
-type Spot = (F64, F64)
 
 // The mouse is reported at just these spots.
 fn drag(tab: BrowserTab, path: [Spot]) {
@@ -17,20 +19,6 @@ fn drag(tab: BrowserTab, path: [Spot]) {
   }
 
   tab.pointer_up()
-}
-
-// The same path, with each of its lines reported in this many steps.
-fn in_steps(path: [Spot], steps: Int) -> List<Spot> {
-  var spots: List<Spot> = [path[0]]
-  for at in 1..path.size {
-    ((x, y), (to_x, to_y)) = (path[at - 1], path[at])
-    for step in 1..=steps {
-      part = F64(step) / F64(steps)
-      spots.push((x + (to_x - x) * part, y + (to_y - y) * part))
-    }
-  }
-
-  spots
 }
 
 // The top rows of an 8 × 8 draft that's otherwise blank.
@@ -70,7 +58,7 @@ test "a slanting drag paints the same cells at any speed, as one change" {
   tab = open_tab("/?make")
   tab.click("8 × 8")
   for steps in [1, 3, 30] {
-    drag(tab, in_steps([(0.5, 0.5), (5.5, 2.5)], steps))
+    drag(tab, in_steps([(0, 0), (5, 2)], steps))
     expect picture(tab) == blank_below("AA....../.AAAA.../....AA..")
     tab.click("Undo")
     expect tab.is_disabled("Start over")
@@ -85,4 +73,61 @@ test "a slanting drag gives the last seats to the cells that it passes first" {
   tab.click("Person")
   drag(tab, [(5.5, 0.5), (0.5, 2.5)])
   expect picture(tab) == "....PP../....P.../{crowd}" and remark(tab) == "The train seats 26."
+}
+
+test "any drag on a draft paints just what it passes, at any speed" {
+  set_time_limit(120s)
+  (brush, plot) = each(("Awning", Plot.awning), ("Person", Plot.person), ("Station", Plot.station))
+  var rng = random.new(brush.size + Int(plot))
+
+  // Three seats are left.
+  before = draft_from("P.P.P.P/.P#P.P./P.PAP.P/.P.S.P./P.P.P#P/.PAP.P./P.P.P..")
+  tab = open_tab("/?make")
+  tab.click(brush)
+  for _ in 0..10 {
+    path = random_path(7, edit rng)
+    passed = cells_on(path, 7)
+    var expected = copy before
+    for at in if plot == :station { passed[passed.size - 1..] } else { passed[..] } {
+      _ = expected.paint(at, plot)
+    }
+
+    for steps in [1, 2 + rng.below(6)] {
+      tab.store(:unsent, "driest-way-home-draft", json.encode(before))
+      drag(tab, in_steps(path, steps))
+      expect tab.stored(:unsent, "driest-way-home-draft") == json.encode(expected)
+    }
+  }
+}
+
+// The mark on each cell of Lesson 5, or what else is there.
+fn marks(tab: BrowserTab) -> List<Text> {
+  List.filled_by(25, at => tab.name_of(css("#cell-{at}"))["A1: ".size..])
+}
+
+test "any drag on a puzzle marks just what it passes that was marked as its first cell was" {
+  set_time_limit(120s)
+  var rng = random.new(5)
+  tab = open_level("lesson-5")
+  click_cells(tab, "C1 A2 E3 B4 D5")
+  before = marks(tab)
+  for _ in 0..14 {
+    path = random_path(5, edit rng)
+    passed = cells_on(path, 5)
+    first = before[passed[0]]
+    if first is not "undecided" | "awning" { continue }
+    for steps in [1, 2 + rng.below(6)] {
+      drag(tab, in_steps(path, steps))
+      changed = if first == "awning" { "open" } else { "awning" }
+      for at, mark in marks(tab) {
+        if passed.has(at) and before[at] == first {
+          expect mark == changed
+        } else if before[at] is "undecided" | "awning" {
+          expect mark == before[at]
+        }
+      }
+
+      tab.press("ctrl+z")
+    }
+  }
 }
