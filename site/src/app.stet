@@ -29,7 +29,13 @@ view Page() {
     }
   }
 
-  <div class="page dark" on.mount={double_press.drop_stray_clicks()} on.pointerdown={double_press.note_press(event)} on.pointerup={double_press.note_release(event)} on.keydown={press(event)}>
+  <div
+    class="page dark"
+    on.mount={double_press.drop_stray_clicks()}
+    on.pointerdown={double_press.note_press(event)}
+    on.pointerup={double_press.note_release(event)}
+    on.keydown={press(event)}
+  >
     <title>"{@title} · The Driest Way Home"</title>
     <Rain/>
     <Header/>

@@ -41,7 +41,9 @@ pub fn note_release(pointer: PointerEvent) {
 }
 
 // No control hears the click that ends a stray press.
-pub fn drop_stray_clicks() { window.on_click(click => drop_if_stray(click), capture: true) }
+pub fn drop_stray_clicks() {
+  window.on_click(click => drop_if_stray(click), capture: true)
+}
 
 fn drop_if_stray(click: browser.PointerEvent) {
   // A key or a screen reader clicks without pressing a pointer first.
