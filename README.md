@@ -39,6 +39,7 @@ It's written in Stet, whose pages are experimental. It has only been tried in Ch
 17. Choosing another size keeps the drawing, fixed at the bottom left, and each sign stays with its street. A larger size adds open rows at the top and open columns on the right, with no signs. A smaller one takes them off without asking, with what's on them and their signs, and only Undo brings those back. So going larger and straight back gives just the same draft and link. Choosing the present size does nothing, and Start over keeps the size.
 18. Remix never replaces a drawing without its maker's say. It asks "Replace your draft?", unless the draft is blank, as Start over leaves it, or is already just what Remix would give. Only Replace it goes on. Keep it, Escape or closing the question changes nothing.
 19. No part of a double click or tap that begins off the map paints it, or answers a question that it opened. A press counts as the second half if it comes within half a second of the first's release, and within 10 pixels of it, or 30 for a finger or a pen. Two quick clicks on a cell still count as two.
+20. A drag paints just the cells that it passes, however fast it is, in a puzzle or a draft. Between two reported positions, on the map or off it, the pointer is taken to move in a straight line, and it passes the cells which that line crosses. Touching only a corner doesn't count, and nor does clipping one by less than a pixel. A puzzle's drag changes only cells that were marked as its first was.
 
 The brief left these open, and they were decided here:
 
@@ -50,7 +51,7 @@ The brief left these open, and they were decided here:
 
 So were these, about drafts:
 
-- A drag paints every cell that it passes, as one change. The station only follows the pointer, and harms nothing on its way. A right click paints Open.
+- A drag is one change. The last seats on the train go to the cells that it passes first. The station only follows the pointer, to the last cell that it passed, and harms nothing on its way. A right click paints Open.
 - A smaller size never takes the station away, since a draft has to have one (rule 12). If its cell goes, it moves to the nearest open cell that's left, counting rows plus columns, and ties go in reading order. Only if none is open does it replace what's on the nearest cell.
 - The draft is saved apart from the marks, so damage to one never costs the other. A draft that can't be read is treated as in rule 7, with a notice of its own at `?make`.
 - A draft of 7 × 7 or more is judged in the background. For that moment it says "Checking…", and has no rings or link. Changing the draft abandons a search for a clue.
@@ -94,7 +95,7 @@ These hold for every district, set of marks and draft. They're about what the pa
 | Otherwise a nudge picks a clue that rules out the opposite mark. It may use other people's numbers to do so, and a person's range doesn't, so making that opposite mark won't always turn the clue red. | nudge.stet, solver.stet |
 | The dash has every person once. Each takes a driest route under the solution's awnings, has the right count of drops at each step, and ends on their own number. | dash.stet |
 | A person, a building or the station is never marked, whatever was saved. A save of the map's size keeps all of its other marks. | round.stet |
-| A click or a key marks just its own cell. The cells that one drag changes all had the same mark, and all get the same mark. | round.stet |
+| A click or a key marks just its own cell. The cells that one drag changes all had the same mark, and all get the same mark. Given the cells that it passed, it marks all of that paving which had that mark, and nothing else. | round.stet |
 | A solved map takes no more marks. The only moves that change it are Undo, Redo and Start over, which clears every mark. | round.stet |
 | In a puzzle, a canceled drag changes nothing, even in what can be undone. Undo takes back the whole of the move just made, and Redo reverses any Undo. | lemmas/round.stet |
 
@@ -123,7 +124,7 @@ These are only tested:
 
 - **That an answer comes.** The proofs don't rule out a panic, or work that never ends.
 - **The page itself:** what's drawn, what a press leads to, which puzzle an address opens, saving, and keeping tabs in step (the views, game.stet, maker.stet, levels.stet, progress.stet and save_keeper.stet).
-- **Which cells a drag reaches,** in a puzzle or a draft.
+- **Which cells a drag passes,** in a puzzle or a draft (crossing.stet).
 - **Undo, Redo and canceling a drag in a draft,** including Undo of a change of size or a remix (easel.stet).
 - **Some short definitions that the proofs rest on:** which cells are neighbors, what a cell costs, how a street is counted, what it means to cover or open every undecided cell, and which of a draft's cells are awnings. brute_force.tests checks the first four by walking every route and trying every layout of the lessons.
 
@@ -143,7 +144,8 @@ A homemade link is solved in the same way, and gets the notice if that fails. Ea
 | The generator's districts aren't refused, and have no two signs on a street or two people of one name. | src/generator.tests |
 | A nudge's words, apart from its count of wrong marks, and the shortcut that it draws. An open nudge is always the one for the current marks. | src/nudge.tests, src/nudge_card.tests, and the `tested claim` in src/game.stet |
 | One press of a key gives one stage of a nudge, and other keys repeat. | src/nudge_card.tests |
-| The order of the marks that clicks go through, just which cells a drag paints, and undoing several moves in a row. | src/round_model.tests |
+| The order of the marks that clicks go through, and undoing several moves in a row. | src/round_model.tests |
+| A drag paints just the cells that its path crosses, in order and at any speed, up to where it's let go. | src/crossing.tests, src/drags.tests, test/quick_drags.py |
 | The dash's timing and drawing, and the train. | src/dash.tests |
 | Painting by mouse, touch and keys, saving, and two tabs at once. | src/app.tests, src/progress.tests |
 | A drag is over once its pointer is up, whatever interrupted it. | src/interruptions.tests, test/lost_release.py |
@@ -158,7 +160,7 @@ A homemade link is solved in the same way, and gets the notice if that fails. Ea
 | Marks, solved levels and the draft outlast a browser that's killed. | test/crash.py |
 | Add a clue picks what judging every possible clue in full would, ties included. | src/fairness.tests |
 | A draft's link opens just when the draft is fair, keeps its form, and plays like any other puzzle. | src/homemade.tests, src/link.tests |
-| Which cells a drag paints on a draft, and Undo and Redo of every change to it. | src/easel.tests |
+| What a drag does to a draft, and Undo and Redo of every change to it. | src/easel.tests |
 | Where a station that's cut off goes. What the page shows after a change of size, and that one Undo takes it back. | src/draft.tests, src/resizing.tests |
 | Making by mouse, touch and keys, on a small phone too, and that it changes no marks. | src/draft_board.tests, src/sign_places.tests |
 | The numbers, rings, verdict and link on the screen are the present draft's, and no verdict slides the map. | src/verdict.tests, src/add_clue.tests, src/sharing.tests |

@@ -72,11 +72,10 @@ test "the map can be played by keys alone, and the arrows stop at its edge" {
 
 test "a drag paints a street, even if it's let go off the map" {
   tab = open_tab("/")
-  width = tab.bounding_box(css(".cells")).width
   tab.point_at(cell("A3"), 20.0, 20.0)
   tab.pointer_down()
   tab.point_at(cell("C3"), 20.0, 20.0)
-  tab.point_at(css(".cells"), width + 20.0, 20.0)
+  tab.point_at(cell("C3"), 20.0, 500.0)
   tab.pointer_up()
   tab.point_at(cell("D2"), 20.0, 20.0)
   expect drawing(tab) == "p#p./.##./AAA./##S#"

@@ -42,7 +42,7 @@ view Controls() {
     side={game.district.side}
     buttons={game.district.cells().map(cell => button_for(cell))}
     on.press={game.press(value.cell, uses_other_brush: value.is_right_click)}
-    on.drag_to={game.drag_to(value)}
+    on.drag_over={game.drag_over(value)}
     on.release={game.release()}
     on.cancel={game.cancel_stroke()}
     on.key={

@@ -1,5 +1,6 @@
 // A clear button over each cell of the drawing, for the pointer, the keys and screen readers.
 import browser
+import ./crossing { Point, cells_crossed }
 import ./double_press
 
 const main_button = 0
@@ -9,13 +10,17 @@ pub data CellButton { label: Text, is_markable: Bool }
 pub data Press { cell: Int, is_right_click: Bool = false }
 pub data CellKey { cell: Int, pressed: KeyEvent }
 
-// Each press is followed by any drags, and then by a release or a cancel. `on.key` hears the keys
-// that are neither arrows nor the browser's shortcuts.
+// An event's position is measured on its handler's element, which is one cell's button or the map.
+data Report { pointer: PointerEvent, button: Int? = none }
+
+// Each press is followed by any drags, and then by a release or a cancel. A drag gives the cells
+// that were passed, in order. `on.key` hears the keys that are neither arrows nor the browser's
+// shortcuts.
 pub view CellButtons(
   side: Int,
   buttons: [CellButton],
   on.press: Press,
-  on.drag_to: Int,
+  on.drag_over: List<Int>,
   on.release,
   on.cancel,
   on.key: CellKey,
@@ -23,25 +28,40 @@ pub view CellButtons(
   // Tab stops only at this cell, and the arrows move it.
   var cursor = 0
 
-  // The pointer that's painting. A second finger is ignored.
-  var painter: Int? = none
+  // The latest report of the pointer that's painting. A second finger is ignored.
+  var painter: Report? = none
 
   fn press(cell: Int, pointer: PointerEvent) {
-    if @painter is some(id) and id != pointer.id { return }
+    if @painter is some(latest) and latest.pointer.id != pointer.id { return }
     if pointer.button != main_button and pointer.button != right_button { return }
     if double_press.is_stray(pointer) { return }
-    (@cursor, @painter) = (cell, pointer.id)
+    (@cursor, @painter) = (cell, Report { pointer, button: cell })
     on.press(Press { cell, is_right_click: pointer.button == right_button })
   }
 
   fn drag(pointer: PointerEvent) {
     // The page isn't told of a release that happens while another window has the pointer.
     if not is_held_down(pointer) { lift(pointer) }
-    if @painter == pointer.id and cell_under(pointer, side) is some(cell) { on.drag_to(cell) }
+    follow(pointer)
+  }
+
+  fn follow(pointer: PointerEvent) {
+    latest = copy @painter else return
+    if latest.pointer.id != pointer.id { return }
+    report = Report { pointer }
+    @painter = report
+    one_pixel = F64(side) / pointer.width
+    on.drag_over(cells_crossed(side, latest.point(side), report.point(side), bevel: one_pixel))
+  }
+
+  // The map may have slid under a pointer that's still, and that's no drag.
+  fn let_go(pointer: PointerEvent) {
+    if @painter is some(latest) and has_moved(latest.pointer, pointer) { follow(pointer) }
+    lift(pointer)
   }
 
   fn lift(pointer: PointerEvent, is_canceled: Bool = false) {
-    if @painter != pointer.id { return }
+    if @painter?.pointer.id != pointer.id { return }
     @painter = none
     if is_canceled { on.cancel() } else { on.release() }
   }
@@ -68,7 +88,7 @@ pub view CellButtons(
     aria-label="Map"
     style.--side={side}
     on.pointermove={drag(event)}
-    on.pointerup={lift(event)}
+    on.pointerup={let_go(event)}
     on.pointercancel={lift(event, is_canceled: true)}
     on.contextmenu.prevent={}
   >
@@ -94,11 +114,15 @@ fn is_held_down(pointer: PointerEvent) -> Bool {
   browser.event_of(pointer.handle)?.as<browser.PointerEvent>()?.buttons != 0
 }
 
-fn cell_under(pointer: PointerEvent, side: Int) -> Int? {
-  if not (0.0 <= pointer.x < pointer.width and 0.0 <= pointer.y < pointer.height) { return none }
-  row = (pointer.y / pointer.height * F64(side)).floor().to_int_clamped(0, side - 1)
-  column = (pointer.x / pointer.width * F64(side)).floor().to_int_clamped(0, side - 1)
-  row * side + column
+// The time is asked first, since a page test that reads a position has to run in Chromium.
+fn has_moved(from: PointerEvent, to: PointerEvent) -> Bool {
+  to.time_stamp > from.time_stamp and (to.client_x != from.client_x or to.client_y != from.client_y)
+}
+
+fn Report.point(self, side: Int) -> Point {
+  (x, y) = (@pointer.x / @pointer.width, @pointer.y / @pointer.height)
+  cell = @button else return Point { x: x * F64(side), y: y * F64(side) }
+  Point { x: F64(cell % side) + x, y: F64(cell / side) + y }
 }
 
 table arrow_for(key: Str) -> (Int, Int)? {

@@ -47,7 +47,7 @@ view Controls() {
     side={maker.draft.side}
     buttons={maker.plan.cells().map(cell => button_for(cell))}
     on.press={maker.press(value.cell, if value.is_right_click { :open } else { maker.brush })}
-    on.drag_to={maker.drag_to(value)}
+    on.drag_over={maker.drag_over(value)}
     on.release={maker.release()}
     on.cancel={maker.cancel_stroke()}
     on.key={

@@ -50,7 +50,7 @@ test "a swipe off the edge paints the last cell of its street" {
   player.finger_down(css(".cells"), 0.5 * size, 2.5 * size)
   for x in [2.5, 4.1] { player.finger_move(css(".cells"), x * size, 2.5 * size) }
   player.finger_up()
-  expect drawing(player) == "p#p./.##./AAAA/##S#"
+  expect drawing(player) == "p#!./.##./AAAA/##S#"
 }
 
 test "a slanting drag paints the same cells at any speed, as one change" {
@@ -109,6 +109,9 @@ test "any drag on a puzzle marks just what it passes that was marked as its firs
   set_time_limit(120s)
   var rng = random.new(5)
   tab = open_level("lesson-5")
+
+  // This leaves room on the screen for two cells round the map.
+  tab.resize(1280, 540)
   click_cells(tab, "C1 A2 E3 B4 D5")
   before = marks(tab)
   for _ in 0..14 {

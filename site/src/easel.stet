@@ -1,10 +1,9 @@
 // The draft that's being worked on: how it's painted, and how changes to it are undone.
 import extra/undo
 import ./draft { Draft, DraftSide, Plot }
-import ./round { cells_passed }
 
 // A drag is one change. `before` is the draft from when it began.
-data Stroke { plot: Plot, last_cell: Int, before: Draft }
+data Stroke { plot: Plot, before: Draft }
 
 pub type Easel {
   pub readonly draft: Draft,
@@ -21,24 +20,24 @@ pub fn Easel.is_blank(self) -> Bool { @draft == Draft(@draft.side) }
 // This and the next return false if someone was refused because the train is full.
 pub fn Easel.begin_stroke(edit self, cell: Int, plot: Plot) -> Bool {
   @end_stroke()
-  @stroke = Stroke { plot, last_cell: cell, before: @draft }
+  @stroke = Stroke { plot, before: @draft }
   @draft.paint(cell, plot)
 }
 
-pub fn Easel.extend_stroke(edit self, to: Int) -> Bool {
-  edit stroke = @stroke else return true
-  from = replace(edit stroke.last_cell, to)
+pub fn Easel.extend_stroke(edit self, passed: [Int]) -> Bool {
+  stroke = @stroke else return true
 
   // The station follows the pointer, and harms nothing on its way.
   if stroke.plot == :station {
+    last = passed.last() else return true
     @draft = stroke.before
-    return @draft.paint(to, :station)
+    return @draft.paint(last, :station)
   }
 
-  // The nearest cells come first, since they get the last seats.
+  // The cells that were passed first get the last seats.
   var is_seated = true
-  for cell in cells_passed(@draft.plan(), from, to).sorted_by(it => (it - from).abs()) {
-    if cell != from and not @draft.paint(cell, stroke.plot) { is_seated = false }
+  for cell in passed {
+    if not @draft.paint(cell, stroke.plot) { is_seated = false }
   }
 
   is_seated

@@ -2,15 +2,14 @@ import random
 import ./drafts { draft_from, random_draft }
 
 fn drag(edit easel: Easel, plot: Plot, cells: [Int]) -> Bool {
-  var is_seated = easel.begin_stroke(cells[0], plot)
-  for cell in cells[1..] { is_seated = easel.extend_stroke(cell) and is_seated }
-  is_seated
+  is_seated = easel.begin_stroke(cells[0], plot)
+  easel.extend_stroke(cells[1..]) and is_seated
 }
 
 test "a drag paints all that it passes but the station, and is one change" {
   before = draft_from("P#../..../..../.S..")
   var easel = Easel(before)
-  expect drag(edit easel, :awning, [3, 0, 12, 14])
+  expect drag(edit easel, :awning, [3, 2, 1, 0, 4, 8, 12, 13, 14])
   easel.end_stroke()
   expect easel.draft == draft_from("AAAA/A.../A.../ASA.")
   easel.undo()
@@ -19,13 +18,14 @@ test "a drag paints all that it passes but the station, and is one change" {
 
 test "the station harms nothing that it's dragged over" {
   var easel = Easel(draft_from("P#A./..../..../S..."))
-  expect drag(edit easel, :station, [12, 0, 1, 2])
+  expect drag(edit easel, :station, [12, 8, 4, 0])
+  for passed in [[1, 2][..], []] { expect easel.extend_stroke(passed) }
   expect easel.draft == draft_from("P#S./..../..../....")
 }
 
 test "a drag of people gives the last seats to the first cells that it passes" {
   var easel = Easel(draft_from("PPPPPP/PPPPPP/PPPPPP/PPPPPP/....../S....."))
-  expect not drag(edit easel, :person, [29, 24])
+  expect not drag(edit easel, :person, [29, 28, 27, 26, 25, 24])
   expect easel.draft == draft_from("PPPPPP/PPPPPP/PPPPPP/PPPPPP/....PP/S.....")
 }
 
@@ -44,9 +44,9 @@ test "another size keeps the drawing, the same size changes nothing, and Start o
 
 test "a size that's chosen during a drag keeps what it has painted, and ends it" {
   var easel = Easel(Draft(5))
-  expect drag(edit easel, :awning, [5, 9])
+  expect drag(edit easel, :awning, [5, 6, 7, 8, 9])
   easel.resize(4)
-  expect easel.extend_stroke(24)
+  expect easel.extend_stroke([24])
   easel.cancel_stroke()
   expect easel.draft == draft_from("AAAA/..../..../S...")
   easel.undo()

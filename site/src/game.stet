@@ -124,7 +124,7 @@ pub fn press(cell: Int, uses_other_brush: Bool = false) {
   play(it => it.begin_stroke(cell, chosen))
 }
 
-pub fn drag_to(cell: Int) { @current.extend_stroke(cell) }
+pub fn drag_over(cells: [Int]) { @current.extend_stroke(cells) }
 
 pub fn release() { play(it => it.end_stroke()) }
 

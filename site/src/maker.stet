@@ -101,8 +101,8 @@ pub fn press(cell: Int, plot: Plot) {
   if not @easel.begin_stroke(cell, plot) { refuse_person() }
 }
 
-pub fn drag_to(cell: Int) {
-  if not @easel.extend_stroke(cell) { refuse_person() }
+pub fn drag_over(cells: [Int]) {
+  if not @easel.extend_stroke(cells) { refuse_person() }
 }
 
 fn refuse_person() { @remark = "The train seats {train_seats}." }

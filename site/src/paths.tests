@@ -10,7 +10,10 @@ pub type Spot = (F64, F64)
 // It starts on the map, and may stray up to two cells off it.
 pub fn random_path(side: Int, edit rng: Rng) -> List<Place> {
   var path: List<Place> = [(rng.below(side), rng.below(side))]
-  for _ in 0..=rng.below(4) { path.push((rng.below(side + 4) - 2, rng.below(side + 4) - 2)) }
+  for _ in 0..=rng.below(4) {
+    path.push((rng.below(side + 4) - 2, rng.below(side + 4) - 2))
+  }
+
   path
 }
 

@@ -1,7 +1,6 @@
 // One go at a puzzle: the marks so far, how they're painted, and how they're undone.
 import extra/undo
 import ./clues
-import ./district { District }
 import ./marks { Mark, blank_marks, fewest_awnings, fits_map, on_paving }
 import ./puzzle { Puzzle }
 
@@ -24,7 +23,7 @@ table mark_after(brush: Brush, mark: Mark) -> Mark {
 
 // A drag makes the same change as its first cell had, and only to cells that were marked as that
 // one was. So it never paints over other work. `before` has the marks from when it began.
-data Stroke { from: Mark, to: Mark, last_cell: Int, before: List<Mark> }
+data Stroke { from: Mark, to: Mark, before: List<Mark> }
 
 pub type Round {
   pub readonly puzzle: Puzzle,
@@ -107,26 +106,27 @@ pub fn Round.begin_stroke(edit self, cell: Int, brush: Brush) {
   if not @can_mark(cell) { return }
 
   to = mark_after(brush, @marks[cell])
-  @stroke = Stroke { from: @marks[cell], to, last_cell: cell, before: @marks }
+  @stroke = Stroke { from: @marks[cell], to, before: @marks }
   @marks[cell] = to
 }
 
-pub fn Round.extend_stroke(edit self, to: Int) {
-  edit stroke = @stroke else return
-  district = @puzzle.district
-  for cell in cells_passed(district, stroke.last_cell, to) {
-    if district.lots[cell] == :paving and @marks[cell] == stroke.from { @marks[cell] = stroke.to }
+pub fn Round.extend_stroke(edit self, passed: [Int]) {
+  // It marks each cell that was passed and that it may mark, and no other.
+  claim every cell, was in old @marks {
+    @marks[cell] == match old @stroke {
+      some(stroke)
+        if passed.has(cell) and @puzzle.district.lots[cell] == :paving and was == stroke.from =>
+          stroke.to
+      else => was
+    }
   }
 
-  stroke.last_cell = to
-}
-
-// A quick drag along a street skips cells, which are painted all the same.
-pub fn cells_passed(district: District, from: Int, to: Int) -> List<Int> {
-  between = district.cells().filter(cell => min(from, to) <= cell <= max(from, to))
-  if district.row(from) == district.row(to) { return between }
-  if district.column(from) != district.column(to) { return [to] }
-  between.filter(cell => district.column(cell) == district.column(to))
+  stroke = @stroke else return
+  for cell in passed {
+    if @puzzle.district.lots[cell] == :paving and @marks[cell] == stroke.from {
+      @marks[cell] = stroke.to
+    }
+  }
 }
 
 pub fn Round.end_stroke(edit self) {

@@ -6,7 +6,7 @@ fn first_lesson() -> Round { Round(Level.lesson(1).puzzle()) }
 
 fn drag(edit round: Round, cells: [Int], brush: Brush = :awning) {
   round.begin_stroke(cells[0], brush)
-  for cell in cells[1..] { round.extend_stroke(cell) }
+  round.extend_stroke(cells[1..])
   round.end_stroke()
 }
 
@@ -20,10 +20,10 @@ test "clicks go round the three marks, starting with the brush's" {
   }
 }
 
-test "a quick drag fills the cells that it skipped, but not clues or other marks" {
+test "a drag marks the cells that it passes, but not clues or other marks" {
   var round = first_lesson()
   round.mark(9, :open)
-  drag(edit round, [8, 11, 3, 0])
+  drag(edit round, [8, 9, 10, 11, 7, 3, 2, 1, 0])
   expect round.marks == marks_from("...A/...A/AoAA/....")
 }
 
@@ -43,14 +43,14 @@ test "a drag that's canceled or undone partway leaves nothing, and paints no mor
   var round = first_lesson()
   round.begin_stroke(8, :awning)
   if each(true, false) { round.cancel_stroke() } else { round.undo() }
-  round.extend_stroke(9)
+  round.extend_stroke([9])
   expect round.is_blank() and not round.can_undo()
 }
 
 test "a round is solved once the drag ends, and then takes no more marks" {
   var round = first_lesson()
   round.begin_stroke(4, :awning)
-  for cell in [8, 10] { round.extend_stroke(cell) }
+  round.extend_stroke([8, 9, 10])
   expect not round.is_solved()
   round.end_stroke()
   expect round.is_solved()

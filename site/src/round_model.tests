@@ -1,5 +1,5 @@
 // Plays long runs of moves on a Round and on a plain model of one. The claims cover each move and
-// its undoing. This also covers a deep history, and just which cells a drag paints.
+// its undoing. This also covers a deep history.
 import random
 import ./levels { Level }
 import ./marks { Mark }
@@ -10,7 +10,7 @@ import ./round { Brush, Round }
 data Model { puzzle: Puzzle, versions: List<List<Mark>>, at: Int = 0, held: Held? = none }
 
 // A drag that hasn't been let go, and the marks that it has made so far.
-data Held { first: Int, last: Int, marks: List<Mark> }
+data Held { first: Int, marks: List<Mark> }
 
 fn Model.marks(self) -> List<Mark> { @held?.marks else @versions[@at] }
 
@@ -39,25 +39,15 @@ fn Model.marked(self, cell: Int, mark: Mark) -> List<Mark>? {
 fn Model.press(edit self, cell: Int, brush: Brush) {
   turn = if brush == :awning { 1 } else { 2 }
   marks = @marked(cell, Mark.all[(Int(@marks()[cell]) + turn) % 3]) else return
-  @held = Held { first: cell, last: cell, marks }
+  @held = Held { first: cell, marks }
 }
 
-// Walks to the cell along a street, or else jumps to it.
-fn Model.drag_to(edit self, to: Int) {
+fn Model.drag_over(edit self, passed: [Int]) {
   edit held = @held else return
-  (side, before) = (@puzzle.district.side, @versions[@at])
-  while held.last != to {
-    way = (to - held.last).clamp(-1, 1)
-    if held.last / side == to / side {
-      held.last += way
-    } else if held.last % side == to % side {
-      held.last += way * side
-    } else {
-      held.last = to
-    }
-
-    if @puzzle.district.lots[held.last] == :paving and before[held.last] == before[held.first] {
-      held.marks[held.last] = held.marks[held.first]
+  before = @versions[@at]
+  for cell in passed {
+    if @puzzle.district.lots[cell] == :paving and before[cell] == before[held.first] {
+      held.marks[cell] = held.marks[held.first]
     }
   }
 }
@@ -82,8 +72,9 @@ test "a round agrees with a plain list of versions" (seed: u32) {
         model.press(cell, brush)
       }
       :drag => {
-        round.extend_stroke(cell)
-        model.drag_to(cell)
+        passed = List.filled_by(rng.below(5), _ => rng.below(blank.size))
+        round.extend_stroke(passed)
+        model.drag_over(passed)
       }
       :let_go => round.end_stroke()
       :cancel => {

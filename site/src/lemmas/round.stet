@@ -2,7 +2,7 @@
 // claims that the rule held. The page never runs them.
 part of round
 
-pub data Drag { first: Int, rest: List<Int>, brush: Brush }
+pub data Drag { first: Int, rest: List<List<Int>>, brush: Brush }
 
 // A drag that's `held` hasn't been let go yet.
 pub type Move = drag(Drag) | held(Drag) | mark(cell: Int, mark: Mark) | start_over
@@ -65,5 +65,5 @@ fn hold(edit round: Round, drag: Drag) {
   claim (round.stroke?.before else round.marks) == old round.marks
 
   round.begin_stroke(drag.first, drag.brush)
-  for cell in drag.rest { round.extend_stroke(cell) }
+  for passed in drag.rest { round.extend_stroke(passed) }
 }
