@@ -14,8 +14,8 @@ It's written in Stet, whose pages are experimental. It has only been tried in Ch
 - **Click a cell** for an awning, again for open, and again to clear it. Drag to mark several. Only the awnings have to be marked.
 - **Click a person** to see the best and worst soaking that your marks leave them, with a route for each.
 - **Ask for a nudge** to be told where to look, and then why a cell must be as it is.
-- **Puzzles** has five lessons, and generated districts from 5 × 5 to 8 × 8. Each has a link, such as `?play=downpour-7`, and your marks are kept in the browser, even through a crash.
-- **Make your own,** in Puzzles, opens your draft at `?make`. Paint a district, add clues until it's fair, and send its link to a friend. **Remix** makes any solved map your draft.
+- **Puzzles** has five lessons, and generated districts from 5 × 5 to 8 × 8. Each has a link, such as `?play=downpour-7`, and your marks are kept in the browser once a click or drag is over, even through a crash.
+- **Make your own,** in Puzzles, opens your draft at `?make`. Paint a district, add clues until it's fair, and send its link to a friend. **Remix** makes any solved map your draft, and asks first if that would replace a drawing.
 - **How to play** lists the keys.
 
 ## The rules that it keeps
@@ -27,7 +27,7 @@ It's written in Stet, whose pages are experimental. It has only been tried in Ch
 5. A sign's color, badge and words always agree with each other and with the marks. A met sign is green, has a tick and adds "Met." to its tooltip and spoken label. A broken one is red, has an exclamation mark and adds "Broken: too many." or "Broken: too little room." Any other has no badge, and adds nothing.
 6. A link always gives the same puzzle, and a save that can be read keeps its marks and ticks.
 7. A tab that's open loses nothing to a damaged save, even through a reload, and so shows no notice. It puts the save back as soon as it hears of the damage, or else as it's closed or reloaded. With no tab open, a save that can't be read isn't salvaged. Every puzzle starts afresh, and the visit that finds it says so, until the level is changed or the page is reloaded. An earlier build's save that it had replaced doesn't come back.
-8. Start over doesn't ask first, since Undo takes it back. It's always on one line with Undo and Redo.
+8. Start over doesn't ask first, since Undo takes it back, until a reload or the puzzle is left. It's always on one line with Undo and Redo.
 9. Every column has its letter below the map and every row its number on the right, opposite the signs. An 8 × 8 map fits a window 320 pixels wide, with cells at least 32 across.
 10. Every drop on a hint's route shows whole, and covers no person's number or badge.
 11. Whatever its link, a puzzle that opens has one solution that needs no guess. No link or draft breaks the page.
@@ -35,8 +35,8 @@ It's written in Stet, whose pages are experimental. It has only been tried in Ch
 13. A draft's verdict is the first that applies of: no person, someone walled in, no awning, cells that nudges would leave undecided, and fair. Those cells are ringed. The numbers, rings, verdict and link on screen are never those of an earlier draft, and no verdict slides the map.
 14. Add a clue adds the one sign, or person on an open cell, that leaves the fewest rings, and nothing unless it leaves fewer. Ties go to rows from the top, then columns from the left, then people in reading order. It never adds someone who's walled in, or a 27th, and takes under two seconds at 8 × 8.
 15. Only a fair draft has a link. It opens just that district, whose solution is just the draft's awnings, and the same district always has the same link. A link that's cut short, or whose district couldn't be drawn or wouldn't be called fair, names no puzzle.
-16. There's one draft, which is kept through reloads and across tabs as marks are. Undo and Redo cover every change to it, including its size, Start over and Remix. Making never changes a puzzle's marks.
-17. Choosing another size keeps the drawing, fixed at the bottom left, and each sign stays with its street. A larger size adds open rows at the top and open columns on the right, with no signs. A smaller one takes them off without asking, with what's on them and their signs, and only Undo brings those back. So going larger and straight back gives just the same draft and link. Choosing the present size does nothing, and Start over keeps the size.
+16. There's one draft, which is kept through reloads and across tabs as marks are. Until a reload, Undo and Redo cover every change to it, including its size, Start over and Remix. Making never changes a puzzle's marks.
+17. Choosing another size keeps the drawing, fixed at the bottom left, and each sign stays with its street. A larger size adds open rows at the top and open columns on the right, with no signs. A smaller one takes them off without asking, with what's on them and their signs, and only Undo brings those back, until a reload. So going larger and straight back gives just the same draft and link. Choosing the present size does nothing, and Start over keeps the size.
 18. Remix never replaces a drawing without its maker's say. It asks "Replace your draft?", unless the draft is blank, as Start over leaves it, or is already just what Remix would give. Only Replace it goes on. Keep it, Escape or closing the question changes nothing.
 19. No part of a double click or tap that begins off the map paints it, or answers a question that it opened. A press counts as the second half if it comes within half a second of the first's release, and within 10 pixels of it, or 30 for a finger or a pen. Two quick clicks on a cell still count as two.
 20. A drag paints just the cells that it passes, however fast it is, in a puzzle or a draft. Between two reported positions, on the map or off it, the pointer is taken to move in a straight line, and it passes the cells which that line crosses. Touching only a corner doesn't count, and nor does clipping one by less than a pixel. A puzzle's drag changes only cells that were marked as its first was.
@@ -56,6 +56,12 @@ So were these, about drafts:
 - The draft is saved apart from the marks, so damage to one never costs the other. A draft that can't be read is treated as in rule 7, with a notice of its own at `?make`.
 - A draft of 7 × 7 or more is judged in the background. For that moment it says "Checking…", and has no rings or link. Changing the draft abandons a search for a clue.
 - An address with both `play` and `make` plays.
+
+## Its limits
+
+- Undo ends at a reload, and a puzzle's ends on leaving it. It also ends when another tab changes the same puzzle or the draft.
+- A drag that's let go in another window isn't over, or saved, until the mouse is next over the map.
+- A scroll bar that appears can slide the map, as when a hint makes the page longer than the window.
 
 ## A homemade district's link
 
@@ -148,9 +154,9 @@ A homemade link is solved in the same way, and gets the notice if that fails. Ea
 | A drag paints just the cells that its path crosses, in order and at any speed, up to where it's let go. | src/crossing.tests, src/drags.tests, test/quick_drags.py |
 | The dash's timing and drawing, and the train. | src/dash.tests |
 | Painting by mouse, touch and keys, saving, and two tabs at once. | src/app.tests, src/progress.tests |
-| A drag is over once its pointer is up, whatever interrupted it. | src/interruptions.tests, test/lost_release.py |
+| A drag is over once its pointer is up, whatever interrupted it. If it's let go in another window, it isn't over or saved until the mouse is next over the map. | src/interruptions.tests, test/lost_release.py |
 | A double click or tap that begins off the map changes no mark or draft, and doesn't answer Remix's question. | src/double_clicks.tests |
-| No move slides the map under the pointer, and no tooltip takes a click. | src/steady_map.tests, src/tooltips.tests |
+| No move slides the map under the pointer, except by a scroll bar that appears, and no tooltip takes a click. | src/steady_map.tests, src/tooltips.tests |
 | A hint's gauge can be read on a small phone. | src/range_card.tests |
 | Every street's letter or number shows, nothing at the map's edges overlaps, and the largest map fits a small phone. | src/map.tests |
 | Every drop shows whole, and covers no number or badge. | src/trail.tests |
