@@ -38,7 +38,7 @@ It's written in Stet, whose pages are experimental. It has only been tried in Ch
 16. There's one draft, which is kept through reloads and across tabs as marks are. Until a reload, Undo and Redo cover every change to it, including its size, Start over and Remix. Making never changes a puzzle's marks.
 17. Choosing another size keeps the drawing, fixed at the bottom left, and each sign stays with its street. A larger size adds open rows at the top and open columns on the right, with no signs. A smaller one takes them off without asking, with what's on them and their signs, and only Undo brings those back, until a reload. So going larger and straight back gives just the same draft and link. Choosing the present size does nothing, and Start over keeps the size.
 18. Remix never replaces a drawing without its maker's say. It asks "Replace your draft?", unless the draft is blank, as Start over leaves it, or is already just what Remix would give. Only Replace it goes on. Keep it, Escape or closing the question changes nothing.
-19. No part of a double click or tap that begins off the map paints it, or answers a question that it opened. A press counts as the second half if it comes within half a second of the first's release, and within 10 pixels of it, or 30 for a finger or a pen. Two quick clicks on a cell still count as two.
+19. No part of a double click or tap that begins off the map paints it, or answers a question that it opened. A press counts as the second half if it comes within half a second of the first's release, and within 10 pixels of it, or 30 for a finger or a pen. Two quick clicks on a cell still count as two, as they do on a button that stays, such as Undo or the nudge's.
 20. A drag paints just the cells that it passes, however fast it is, in a puzzle or a draft. Between two reported positions, on the map or off it, the pointer is taken to move in a straight line, and it passes the cells which that line crosses. Touching only a corner doesn't count, and nor does clipping one by less than a pixel. A puzzle's drag changes only cells that were marked as its first was.
 
 The brief left these open, and they were decided here:

@@ -153,3 +153,19 @@ test "a press that comes half a second later, or on another cell, is a press of 
   double_press(tab, "Make your own", is_phone, gap: 550ms)
   expect picture(tab).bytes.count(symbol => symbol == 'A') == 2
 }
+
+test "one on a Remix that doesn't ask presses nothing beside the draft that it opens" {
+  set_time_limit(120s)
+  tab = open_device("/?play=lesson-1", is_phone: false)
+  click_cells(tab, "A2 A3 B3 C3")
+  remix = tab.bounding_box("Remix")
+  tab.click("Remix")
+  size = tab.bounding_box("6 × 6")
+  expect size.overlaps(remix)
+  tab.back()
+  wait(1s)
+
+  spot = Spot { x: middle(size).x, y: max(size.y, remix.y) + 2.0 }
+  for _ in 0..2 { press_at(tab, spot, is_phone: false) }
+  expect picture(tab) == "P#P./A##./AAA./##S#"
+}

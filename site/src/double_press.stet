@@ -10,12 +10,13 @@ const longest_gap = 500.0
 const mouse_drift = 10.0
 const finger_drift = 30.0
 
-type Surface = map | dialog | page
+// A new address brings new buttons.
+type Surface = map | dialog | page(address: Text)
 
 // `time` is when it was let go, or until then when it began.
 data Press { surface: Surface, pointer: PointerEvent, time: F64 }
 
-// The latest press that counted, and whether a stray one has come since.
+// The latest press that counted, and whether a stray one is under way.
 var counted: Press? = none
 var has_strayed = false
 
@@ -48,15 +49,16 @@ pub fn drop_stray_clicks() {
 fn drop_if_stray(click: browser.PointerEvent) {
   // A key or a screen reader clicks without pressing a pointer first.
   if not @has_strayed or click.detail == 0 { return }
+  @has_strayed = false
   click.stop_propagation()
   click.prevent_default()
 }
 
 // A press round a dialog is on the dialog too.
 fn surface_under(pointer: PointerEvent) -> Surface {
-  target = browser.event_of(pointer.handle)?.target?.as<Element>() else return :page
-  if target.closest(".cells") is not none { return :map }
-  if target.closest("dialog") is not none { :dialog } else { :page }
+  target = browser.event_of(pointer.handle)?.target?.as<Element>()
+  if target?.closest(".cells") is not none { return :map }
+  if target?.closest("dialog") is not none { :dialog } else { :page(Window.address()) }
 }
 
 fn distance(from: PointerEvent, to: PointerEvent) -> F64 {
