@@ -20,7 +20,8 @@ fn restored(found: Progress, known: Progress) -> Progress {
     if not whole.marks.has(slug) { whole.marks[slug] = marks }
   }
 
-  whole.solved.extend(known.solved.filter(slug => not found.solved.has(slug)))
+  ticked = Set.of(found.solved)
+  whole.solved.extend(known.solved.filter(slug => not ticked.has(slug)))
   whole
 }
 
