@@ -75,7 +75,7 @@ test "a drag paints a street, even if it's let go off the map" {
   tab.point_at(cell("A3"), 20.0, 20.0)
   tab.pointer_down()
   tab.point_at(cell("C3"), 20.0, 20.0)
-  tab.point_at(cell("C3"), 20.0, 500.0)
+  tab.point_at(cell("C3"), 20.0, 300.0)
   tab.pointer_up()
   tab.point_at(cell("D2"), 20.0, 20.0)
   expect drawing(tab) == "p#p./.##./AAA./##S#"
