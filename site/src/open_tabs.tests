@@ -11,7 +11,7 @@ const lesson = "Lesson 2: The long way round"
 const draft_page = "Make your own"
 
 fn go_to(tab: BrowserTab, name: Str) {
-  tab.click("Puzzles")
+  tab.press_in("Puzzles", "enter")
   tab.press_in(name, "enter")
 }
 
@@ -33,7 +33,7 @@ fn expect_work(tab: BrowserTab) {
   expect picture(tab) == "A..../...../...../...../S...." and tab.count(role(:alert)) == 0
   go_to(tab, lesson)
   expect drawing(tab) == "A.p#/.#.p/.#+#/..S#"
-  tab.click("Puzzles")
+  tab.press_in("Puzzles", "enter")
   expect tab.texts(css("a.solved")) == ["1"]
   tab.press("escape")
 }

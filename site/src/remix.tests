@@ -151,7 +151,7 @@ test "Remix replaces a draft unasked just when there's nothing to lose" with tes
   expect tab.stored(:unsent, draft_key) == json.encode(if is_at_stake { draft } else { remixed })
   if is_at_stake { tab.click("Replace it") }
   expect link(tab) == fair_link
-  tab.click("Undo")
+  tab.press("ctrl+z")
   expect tab.stored(:unsent, draft_key) == json.encode(draft)
 }
 
