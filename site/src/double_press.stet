@@ -2,6 +2,7 @@
 // would then press something that hasn't been seen. Stet drops such a click if the browser calls it
 // a double one, but the map paints as the pointer goes down, before the browser says.
 import browser { Element, window }
+import router
 
 // The second half comes within this many milliseconds of the first's release.
 const longest_gap = 500.0
@@ -58,7 +59,7 @@ fn drop_if_stray(click: browser.PointerEvent) {
 fn surface_under(pointer: PointerEvent) -> Surface {
   target = browser.event_of(pointer.handle)?.target?.as<Element>()
   if target?.closest(".cells") is not none { return :map }
-  if target?.closest("dialog") is not none { :dialog } else { :page(Window.address()) }
+  if target?.closest("dialog") is not none { :dialog } else { :page(router.url) }
 }
 
 fn distance(from: PointerEvent, to: PointerEvent) -> F64 {
