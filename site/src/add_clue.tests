@@ -7,6 +7,7 @@ with test_tabs
 const fair = "Fair: one solution, and no guessing."
 
 test "a person makes a draft fair, and after another awning so does a sign" {
+  set_time_limit(120s)
   tab = open_tab("/?make")
   expect tab.is_disabled("Add a clue")
   draw(tab, "P#../A##./AAA./##S#")

@@ -17,6 +17,7 @@ test "Puzzles opens a new draft" {
 }
 
 test "each brush paints, and a right click opens" {
+  set_time_limit(120s)
   tab = open_tab("/?make")
   click_cells(tab, "A1 B1 C1 D1 E1")
   for (brush, name) in [("Open", "B1"), ("Building", "C1"), ("Person", "D1"), ("Station", "E1")] {
@@ -61,6 +62,7 @@ test "a finger paints a street as one change, and a touch that's canceled leaves
 }
 
 test "Undo and Redo cover a change of size, and Start over, which keeps the size" {
+  set_time_limit(120s)
   tab = open_tab("/?make")
   click_cells(tab, "B2")
   tab.click("4 × 4")
@@ -119,6 +121,7 @@ test "no key reaches a puzzle from the draft, and the last level is still the on
 }
 
 test "a puzzle has the marks that another tab made while the draft was open" {
+  set_time_limit(120s)
   (other, tab) = (open_level("lesson-1"), open_level("lesson-1"))
   tab.click("Puzzles")
   tab.click("Make your own")

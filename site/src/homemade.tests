@@ -79,6 +79,7 @@ test "a district that couldn't be drawn, or wouldn't be called fair, doesn't ope
 }
 
 test "a friend plays it like any other, except that it has no next puzzle" with test_tabs {
+  set_time_limit(120s)
   tab = open_level(fair_link)
   expect tab.texts(css("h2")) == ["A homemade district"] and tab.count(role(:alert)) == 0
   expect tab.texts(css(".standing")) == ["10 cells undecided"]

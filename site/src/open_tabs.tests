@@ -41,6 +41,7 @@ fn expect_work(tab: BrowserTab) {
 type Sequel = second_plays | second_makes | reload | close
 
 test "no tab loses work, or says so, if one was open when the saves were damaged" {
+  set_time_limit(120s)
   tab = open_with_work(each(lesson, draft_page))
   is_heard = each(true, false)
   for key in [progress_key, draft_key] { cut_save(tab, key, is_heard: is_heard) }

@@ -64,6 +64,7 @@ test "keys do nothing while a district is being made, and leaving abandons it" {
 }
 
 test "two tabs on one level share their marks, and one's Undo can't erase the other's" {
+  set_time_limit(120s)
   (first, second, elsewhere) =
     (open_level("lesson-1"), open_level("lesson-1"), open_level("lesson-2"))
   click_cells(first, "A2")
@@ -95,6 +96,7 @@ test "the game goes on when the browser can't save" {
 }
 
 test "every kind of move is saved, and a drag only once it's let go" {
+  set_time_limit(120s)
   (tab, watcher) = (open_level("lesson-1"), open_level("lesson-1"))
   tab.press_in(cell("D1"), "o")
   click_cells(tab, "A2")

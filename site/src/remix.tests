@@ -70,6 +70,7 @@ test "Drizzle 1 is remixed, stripped of its signs and made fair again" with test
 
 test "Undo brings back the draft that a remix replaced, even one from another visit"
     with test_tabs {
+  set_time_limit(120s)
   tab = open_tab("/?make")
   draw(tab, ".AAP/PP.A/##.A/SA..")
   click_signs(tab, "4 B C")

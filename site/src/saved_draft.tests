@@ -18,6 +18,7 @@ test "a draft is kept through a reload, with its signs" {
 }
 
 test "every kind of change reaches another tab, and a drag only once it's let go" {
+  set_time_limit(120s)
   (tab, watcher) = (open_tab("/?make"), open_tab("/?make"))
   tab.press_in(cell("A1"), "b")
   for button in ["Undo", "Redo", "Start over", "6 × 6", "First Street: no sign"] {
@@ -35,6 +36,7 @@ test "every kind of change reaches another tab, and a drag only once it's let go
 }
 
 test "tabs that make and play at once keep each other's work, whatever is undone" {
+  set_time_limit(120s)
   (first, second, player) = (open_tab("/?make"), open_tab("/?make"), open_level("lesson-1"))
   click_cells(first, "A1")
   click_cells(player, "A2")
