@@ -101,7 +101,7 @@ These hold for every district, set of marks and draft. They're about what the pa
 | Otherwise a nudge picks a clue that rules out the opposite mark. It may use other people's numbers to do so, and a person's range doesn't, so making that opposite mark won't always turn the clue red. | nudge.stet, solver.stet |
 | The dash has every person once. Each takes a driest route under the solution's awnings, has the right count of drops at each step, and ends on their own number. | dash.stet |
 | A person, a building or the station is never marked, whatever was saved. A save of the map's size keeps all of its other marks. | round.stet |
-| A click or a key marks just its own cell. The cells that one drag changes all had the same mark, and all get the same mark. Given the cells that it passed, it marks all of that paving which had that mark, and nothing else. | round.stet |
+| A click or a key marks just its own cell. The cells that one drag changes all had the same mark, and all get the same mark. It marks just the paving that had that mark, among the cells that it passes. Finding those cells is only tested. | round.stet |
 | A solved map takes no more marks. The only moves that change it are Undo, Redo and Start over, which clears every mark. | round.stet |
 | In a puzzle, a canceled drag changes nothing, even in what can be undone. Undo takes back the whole of the move just made, and Redo reverses any Undo. | lemmas/round.stet |
 
