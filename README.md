@@ -146,7 +146,7 @@ A homemade link is solved in the same way, and gets the notice if that fails. Ea
 |-|-|
 | A broken clue and its badge are drawn red, a met one green, and no other clue has any red. This reads the built page's pixels. | test/colors.py |
 | The verdicts, badges, ranges, counts and signs' words on the screen are those of the player's marks. | src/brute_force.tests, src/map.tests |
-| A link goes on giving the same district, for the lessons and for the first ten and the last in each weather. | src/links.tests |
+| A link goes on giving the same district, for the lessons and for the first ten and the last in each weather. | src/pinned_districts.tests |
 | The generator's districts aren't refused, and have no two signs on a street or two people of one name. | src/generator.tests |
 | A nudge's words, apart from its count of wrong marks, and the shortcut that it draws. An open nudge is always the one for the current marks. | src/nudge.tests, src/nudge_card.tests, and the `tested claim` in src/game.stet |
 | One press of a key gives one stage of a nudge, and other keys repeat. | src/nudge_card.tests |
@@ -175,7 +175,7 @@ A homemade link is solved in the same way, and gets the notice if that fails. Ea
 | Remix asks just when there's a drawing to lose, and keeps it unless Replace it is pressed. | src/remix.tests |
 | On the slowest 8 × 8 drafts that a search found, Add a clue takes under two seconds and painting doesn't hold up the page. | test/making_speed.py |
 
-Links and saved marks name a district by its weather and number. So a change to generator.stet, or to what solver.stet can deduce, can change what they refer to, and links.tests is there to stop that. A homemade link holds its whole district, but would stop opening if the solver could deduce less.
+Links and saved marks name a district by its weather and number. So a change to generator.stet, or to what solver.stet can deduce, can change what they refer to, and pinned_districts.tests is there to stop that. A homemade link holds its whole district, but would stop opening if the solver could deduce less.
 
 An open tab takes any save that it can't read for damage. So a later build that saves what this one can't read has to use another key.
 

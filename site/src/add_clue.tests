@@ -1,6 +1,6 @@
 import test_tabs { BrowserTab, open_tab, wait }
-import ./making { click_signs, draw, numbers, picture, remark, rings, signs, verdict }
-import ./playing { cell, click_cells }
+import ./test_helpers/making { click_signs, draw, numbers, picture, remark, rings, signs, verdict }
+import ./test_helpers/playing { cell, click_cells }
 
 with test_tabs
 
@@ -35,7 +35,7 @@ test "a clue makes a draft fair that took a guess, and is saved" {
   expect tab.is_visible("B2: Cleo, number 3") and verdict(tab) == fair
 }
 
-test "if no one clue helps, it says so and changes nothing" {
+test "if no one clue helps, Add a clue says so and changes nothing" {
   tab = open_tab("/?make")
   draw(tab, "P#A./A#.A/A###/S###")
   click_signs(tab, "1 2 C D")

@@ -1,5 +1,5 @@
 import test_tabs { css, open_blank_tab, open_tab }
-import ./playing { cell, click_cells, drawing, open_level }
+import ./test_helpers/playing { cell, click_cells, drawing, open_level }
 
 with test_tabs
 

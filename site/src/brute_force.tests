@@ -7,7 +7,7 @@ import ./district { District, Sign }
 import ./levels { LessonNumber, Level, lessons }
 import ./marks { Mark }
 import ./names { street_name }
-import ./playing { badge, open_level }
+import ./test_helpers/playing { badge, open_level }
 
 const no_route = 1000
 

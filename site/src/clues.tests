@@ -1,5 +1,5 @@
-import ./helpers { marks_from }
 import ./sketch { district_from }
+import ./test_helpers/puzzles { marks_from }
 
 // There are two ways round the building: one cell along the top, or five by the bottom.
 const ring = district_from("1 . S / . # . / . . . =2")

@@ -1,5 +1,5 @@
 import random
-import ./paths { Spot, cells_on, in_steps, random_path }
+import ./test_helpers/drag_model { Spot, cells_on, in_steps, random_path }
 
 // This is a pixel, on the smallest map that's shown.
 const pixel = 1.0 / 32.0

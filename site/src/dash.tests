@@ -1,9 +1,9 @@
 import test_tabs { BrowserTab, becomes_true, css, wait }
 import ./generator { Weather }
-import ./helpers { first_puzzle }
 import ./levels { LessonNumber, Level }
 import ./names { cell_name }
-import ./playing { click_cells, drawing, open_level }
+import ./test_helpers/playing { click_cells, drawing, open_level }
+import ./test_helpers/puzzles { first_puzzle }
 
 fn check_runners(puzzle: Puzzle) {
   runners = line_up(puzzle)
@@ -18,7 +18,9 @@ test "runners arrive one at a time, exactly as wet as their numbers" (lesson: Le
   check_runners(Level.lesson(lesson).puzzle())
 }
 
-test "so do the crowds in every weather" { check_runners(first_puzzle(each(Weather.all))) }
+test "in every weather, runners arrive one at a time, exactly as wet as their numbers" {
+  check_runners(first_puzzle(each(Weather.all)))
+}
 
 fn solve_second_lesson(tab: BrowserTab) { click_cells(tab, "B1 A1 A2 A3 A4 B4") }
 

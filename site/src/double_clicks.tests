@@ -1,8 +1,8 @@
 // The first half of a double click can uncover the map, or Remix's question, under the second.
 import random
 import test_tabs { BoundingBox, BrowserTab, css, open_blank_tab, role, wait }
-import ./making { click_signs, draw, link, picture }
-import ./playing { cell, click_cells, drawing }
+import ./test_helpers/making { click_signs, draw, link, picture }
+import ./test_helpers/playing { cell, click_cells, drawing }
 
 with test_tabs
 
@@ -58,7 +58,7 @@ test "a double click in Puzzles doesn't paint the map that it opens" {
   expect drawing(tab) == "p#../.#.p/...#/##S."
 }
 
-test "nor does a double tap" {
+test "a double tap in Puzzles doesn't paint the map that it opens" {
   set_time_limit(120s)
   tab = open_device("/?play=lesson-2", is_phone: true)
   tab.tap("Puzzles")
@@ -104,7 +104,7 @@ test "no double click or tap that begins on a dialog changes what's under it" {
   }
 }
 
-test "nor does one that begins on a sign's place and strays onto a cell" {
+test "a double press that begins on a sign's place and strays onto a cell doesn't paint it" {
   set_time_limit(120s)
   is_phone = each(false, true)
   tab = open_device("/?make", is_phone)
@@ -113,7 +113,7 @@ test "nor does one that begins on a sign's place and strays onto a cell" {
   expect picture(tab) == "...../...../...../...../S...."
 }
 
-test "nor one on a solved map's buttons, and one on Remix doesn't answer its question" {
+test "a double press on a solved map's buttons paints nothing, and doesn't answer Remix's question" {
   set_time_limit(120s)
   is_phone = each(false, true)
   tab = open_device("/?make", is_phone)
@@ -154,7 +154,7 @@ test "a press that comes half a second later, or on another cell, is a press of 
   expect picture(tab).bytes.count(symbol => symbol == 'A') == 2
 }
 
-test "one on a Remix that doesn't ask presses nothing beside the draft that it opens" {
+test "a double click on a Remix that doesn't ask presses nothing beside the draft that it opens" {
   set_time_limit(120s)
   tab = open_device("/?play=lesson-1", is_phone: false)
   click_cells(tab, "A2 A3 B3 C3")

@@ -1,7 +1,7 @@
 import json
 import random
-import ./drafts { draft_from, random_draft }
 import ./sketch { district_from }
+import ./test_helpers/drafts { draft_from, random_draft }
 
 test "a new draft is open, with the station at the bottom left" {
   expect Draft() == draft_from("...../...../...../...../S....")
@@ -71,7 +71,7 @@ test "a station that's cut off moves to the nearest open cell, and replaces noth
   expect draft_from(before).resized(4) == draft_from(after)
 }
 
-// A slow model of the ticket's words, which adds or takes off one row and column at a time.
+// A slow model of a change of size, which adds or takes off one row and column at a time.
 data Paper { rows: List<List<Plot>>, row_signs: List<Bool>, column_signs: List<Bool> }
 
 fn paper_for(draft: Draft) -> Paper {

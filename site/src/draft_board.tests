@@ -1,6 +1,6 @@
 import test_tabs { css, open_blank_tab, open_tab, role }
-import ./making { draw, numbers, picture, remark }
-import ./playing { cell, click_cells, drawing, open_level }
+import ./test_helpers/making { draw, numbers, picture, remark }
+import ./test_helpers/playing { cell, click_cells, drawing, open_level }
 
 with test_tabs
 

@@ -3,10 +3,10 @@ import json
 import random
 import test_tabs { BrowserTab, css, open_tab }
 import ./draft { Draft, Plot }
-import ./drafts { draft_from }
-import ./making { draw, picture, remark }
-import ./paths { Spot, cells_on, in_steps, random_path }
-import ./playing { click_cells, drawing, open_level }
+import ./test_helpers/drafts { draft_from }
+import ./test_helpers/drag_model { Spot, cells_on, in_steps, random_path }
+import ./test_helpers/making { draw, picture, remark }
+import ./test_helpers/playing { click_cells, drawing, open_level }
 
 with test_tabs
 

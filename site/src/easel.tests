@@ -1,5 +1,5 @@
 import random
-import ./drafts { draft_from, random_draft }
+import ./test_helpers/drafts { draft_from, random_draft }
 
 fn drag(edit easel: Easel, plot: Plot, cells: [Int]) -> Bool {
   is_seated = easel.begin_stroke(cells[0], plot)

@@ -1,8 +1,8 @@
 import random
 import ./draft { Clue, Draft }
-import ./drafts { draft_from, names_of, random_draft }
 import ./puzzle { Puzzle }
 import ./solver { next_deduction }
+import ./test_helpers/drafts { draft_from, names_of, random_draft }
 
 fn said_of(picture: Str, signs: Str = "") -> Text {
   draft = draft_from(picture, signs: signs)

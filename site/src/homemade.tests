@@ -1,13 +1,13 @@
 import random
 import test_tabs { css, open_tab, role, wait }
 import ./dash { line_up }
-import ./drafts { draft_from, random_draft, snake }
 import ./fairness { best_clue, judge }
 import ./levels { Level }
 import ./link { link_to }
 import ./marks { blank_marks, fewest_awnings }
 import ./nudge { nudge_for }
-import ./playing { click_cells, drawing, open_level }
+import ./test_helpers/drafts { draft_from, random_draft, snake }
+import ./test_helpers/playing { click_cells, drawing, open_level }
 
 const fair_link = "home-ppp2-43pp-xxpp-sppp-xxx1-x21x"
 const notice = "That link doesn't name a puzzle, so here's another."
@@ -78,7 +78,7 @@ test "a district that couldn't be drawn, or wouldn't be called fair, doesn't ope
   expect read_link(unfit) is not none and homemade_puzzle(unfit) is none
 }
 
-test "a friend plays it like any other, except that it has no next puzzle" with test_tabs {
+test "a homemade district plays like any other, except that it has no next puzzle" with test_tabs {
   set_time_limit(120s)
   tab = open_level(fair_link)
   expect tab.texts(css("h2")) == ["A homemade district"] and tab.count(role(:alert)) == 0

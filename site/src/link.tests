@@ -1,7 +1,7 @@
 // People have these links, so the form that's pinned here must keep its meaning.
 import random
-import ./drafts { draft_from, random_draft, snake }
 import ./fairness { plain_fault }
+import ./test_helpers/drafts { draft_from, random_draft, snake }
 
 test "a link has the form that README.md gives" {
   district = draft_from(".AAP/PP.A/##.A/SA..", signs: "4BC").district()

@@ -1,6 +1,6 @@
 // A save that can't be read isn't salvaged, but the player is told.
 import test_tabs { BrowserTab, css, open_tab, role, wait }
-import ./playing { click_cells, cut_save, drawing, open_level, wait_for_map }
+import ./test_helpers/playing { click_cells, cut_save, drawing, open_level, wait_for_map }
 
 with test_tabs
 
@@ -26,7 +26,7 @@ fn open_with(address: Str, save: Str?, earlier: Str? = none) -> BrowserTab {
   open_tab(address)
 }
 
-test "the notice stays through a move, which is saved, and goes at a reload" {
+test "a lost save's notice stays through a move, which is saved, and goes at a reload" {
   set_time_limit(120s)
   tab = open_with("/?play=lesson-1", "nonsense")
   expect is_told(tab) and drawing(tab) == "p#p./.##./..../##S#"
@@ -38,7 +38,7 @@ test "the notice stays through a move, which is saved, and goes at a reload" {
   expect not is_told(tab) and drawing(tab) == "p#p./A##./..../##S#"
 }
 
-test "the notice goes at a change of level, and Back doesn't bring it back" {
+test "a lost save's notice goes at a change of level, and Back doesn't bring it back" {
   tab = open_with(each("/", "/?play=drizzle-1", "/?play=hail-3"), "nonsense")
   if each(true, false) { wait_for_map(tab) }
   expect is_told(tab)
@@ -88,7 +88,7 @@ test "only the visit that finds the save is told, and another tab's moves don't 
   for tab in [first, second] { expect drawing(tab) == "p#p./A##./A.../##S#" }
 }
 
-test "a visit to the draft is told too, until a reload or a puzzle" {
+test "a visit to the draft is told of lost marks, until a reload or a puzzle" {
   tab = open_with("/?make", "nonsense", earlier: readable)
   click_cells(tab, "A1")
   expect is_told(tab)

@@ -1,5 +1,5 @@
 import test_tabs { BoundingBox, BrowserTab, css, role, wait }
-import ./playing { badge, cell, click_cells, open_level }
+import ./test_helpers/playing { badge, cell, click_cells, open_level }
 
 with test_tabs
 

@@ -1,9 +1,9 @@
 import random
 import ./generator { Weather }
-import ./helpers { first_puzzle, marks_from }
 import ./levels { LessonNumber, Level }
 import ./marks { blank_marks }
 import ./sketch { district_from }
+import ./test_helpers/puzzles { first_puzzle, marks_from }
 
 test "nudges alone solve a puzzle, from any muddle of marks" (lesson: LessonNumber, seed: u32) {
   puzzle = Level.lesson(lesson).puzzle()

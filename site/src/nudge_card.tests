@@ -1,6 +1,6 @@
 import random
 import test_tabs { BrowserTab, css }
-import ./playing { cell, click_cells, drawing, open_level }
+import ./test_helpers/playing { cell, click_cells, drawing, open_level }
 
 with test_tabs
 

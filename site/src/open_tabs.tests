@@ -1,7 +1,7 @@
 // A tab that's open loses nothing to a damaged save, whatever happens next.
 import test_tabs { BrowserTab, css, open_tab, role }
-import ./making { picture }
-import ./playing { cell, click_cells, cut_save, drawing, open_level }
+import ./test_helpers/making { picture }
+import ./test_helpers/playing { cell, click_cells, cut_save, drawing, open_level }
 
 with test_tabs
 

@@ -1,5 +1,5 @@
 import test_tabs { css, open_blank_tab, open_tab, role }
-import ./playing { cell, click_cells, drawing, open_level, wait_for_map }
+import ./test_helpers/playing { cell, click_cells, drawing, open_level, wait_for_map }
 
 with test_tabs
 

@@ -1,5 +1,5 @@
-import ./helpers { marks_from }
 import ./sketch { district_from }
+import ./test_helpers/puzzles { marks_from }
 
 test "a district with two solutions, or with none, isn't a puzzle" {
   expect Puzzle.of(district_from("1 . . / # # S / # # #")) is none

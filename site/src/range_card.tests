@@ -1,5 +1,5 @@
 import test_tabs { BrowserTab, css }
-import ./playing { click_cells, open_level, wait_for_map }
+import ./test_helpers/playing { click_cells, open_level, wait_for_map }
 
 with test_tabs
 

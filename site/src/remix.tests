@@ -1,13 +1,13 @@
 import json
 import test_tabs { BrowserTab, css, open_tab, role, wait }
 import ./draft { Draft, Plot }
-import ./drafts { draft_from }
 import ./fairness { judge }
 import ./generator { Weather }
-import ./helpers { first_puzzle }
 import ./levels { Level, lessons }
-import ./making { click_signs, draw, link, picture, rings, signs, verdict }
-import ./playing { click_cells, open_level, wait_for_map }
+import ./test_helpers/drafts { draft_from }
+import ./test_helpers/making { click_signs, draw, link, picture, rings, signs, verdict }
+import ./test_helpers/playing { click_cells, open_level, wait_for_map }
+import ./test_helpers/puzzles { first_puzzle }
 
 const fair = "Fair: one solution, and no guessing."
 const fair_picture = ".AAP/PP.A/##.A/SA.."

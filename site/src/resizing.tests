@@ -1,6 +1,6 @@
 import test_tabs { BrowserTab, open_tab }
-import ./making { click_signs, draw, link, numbers, picture, rings, signs, verdict }
-import ./playing { click_cells, open_level }
+import ./test_helpers/making { click_signs, draw, link, numbers, picture, rings, signs, verdict }
+import ./test_helpers/playing { click_cells, open_level }
 
 with test_tabs
 

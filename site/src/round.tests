@@ -1,5 +1,5 @@
-import ./helpers { marks_from }
 import ./levels { Level }
+import ./test_helpers/puzzles { marks_from }
 
 // Its map is "0 # 3 . / . # # . / . . . . / # # S #", and its awnings are on 4, 8, 9 and 10.
 fn first_lesson() -> Round { Round(Level.lesson(1).puzzle()) }

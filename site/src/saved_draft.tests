@@ -1,6 +1,6 @@
 import test_tabs { open_tab, role }
-import ./making { click_signs, draw, link, picture, signs }
-import ./playing { cell, click_cells, cut_save, drawing, open_level }
+import ./test_helpers/making { click_signs, draw, link, picture, signs }
+import ./test_helpers/playing { cell, click_cells, cut_save, drawing, open_level }
 
 with test_tabs
 

@@ -1,6 +1,6 @@
 import test_tabs { BrowserTab, css, open_tab }
-import ./making { click_signs, draw, link, picture, remark, signs, verdict }
-import ./playing { cell, click_cells, drawing }
+import ./test_helpers/making { click_signs, draw, link, picture, remark, signs, verdict }
+import ./test_helpers/playing { cell, click_cells, drawing }
 
 with test_tabs
 

@@ -1,6 +1,6 @@
 import test_tabs { css, open_tab }
-import ./making { click_signs, draw, signs }
-import ./playing { click_cells }
+import ./test_helpers/making { click_signs, draw, signs }
+import ./test_helpers/playing { click_cells }
 
 with test_tabs
 

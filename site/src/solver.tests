@@ -1,6 +1,6 @@
-import ./helpers { marks_from }
 import ./marks { blank_marks }
 import ./sketch { district_from }
+import ./test_helpers/puzzles { marks_from }
 
 fn deduced(sketch: Str, methods: [Method]) -> List<Mark> {
   district = district_from(sketch)

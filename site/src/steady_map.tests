@@ -1,7 +1,7 @@
 // In a small window the page scrolls, so what's in the panel could move the map under a finger.
 import random
 import test_tabs { css }
-import ./playing { cell, click_cells, drawing, open_level }
+import ./test_helpers/playing { cell, click_cells, drawing, open_level }
 
 with test_tabs
 

@@ -1,5 +1,5 @@
 import test_tabs { BrowserTab, css, open_blank_tab }
-import ./playing { open_level }
+import ./test_helpers/playing { open_level }
 
 with test_tabs
 

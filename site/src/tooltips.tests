@@ -1,5 +1,5 @@
 import test_tabs { css, role, wait }
-import ./playing { cell, click_cells, open_level }
+import ./test_helpers/playing { cell, click_cells, open_level }
 
 with test_tabs
 

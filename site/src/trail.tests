@@ -1,6 +1,6 @@
 import random
 import test_tabs { BoundingBox, BrowserTab, css }
-import ./playing { click_cells, open_level }
+import ./test_helpers/playing { click_cells, open_level }
 
 with test_tabs
 
@@ -58,7 +58,7 @@ test "whatever the marks, every drop shows whole and covers no number or badge" 
   check_everyones_routes(tab)
 }
 
-test "so does every drop of a nudge's shortcut, and of a route on the solved map" {
+test "every drop of a nudge's shortcut, or of a solved map's route, shows whole and covers no number" {
   set_time_limit(120s)
   tab = open_level("cloudburst-1123")
   tab.set_reduced_motion(true)

@@ -1,9 +1,9 @@
 import random
 import test_tabs { BrowserTab, css, open_tab }
-import ./drafts { draft_from, names_of }
 import ./fairness { judge }
-import ./making { click_signs, draw, link, numbers, picture, rings, verdict }
-import ./playing { cell, click_cells }
+import ./test_helpers/drafts { draft_from, names_of }
+import ./test_helpers/making { click_signs, draw, link, numbers, picture, rings, verdict }
+import ./test_helpers/playing { cell, click_cells }
 
 with test_tabs
 

@@ -1,10 +1,10 @@
 // Helpers for the tests of the page at ?make.
 import test_tabs { BrowserTab, becomes_true, css }
-import ./draft { Draft, street_at }
-import ./names { cell_name, street_initial }
+import ../draft { Draft, street_at }
+import ../names { cell_name, street_initial }
 import ./playing { drawing }
 
-// The draft that's drawn, as the ticket writes one.
+// The draft that's drawn, as a picture that `draft_from` could read.
 pub fn picture(tab: BrowserTab) -> Text { drawing(tab).replace("p", "P").replace("o", ".") }
 
 // Starts a draft of this picture's size, and paints it by keys.

@@ -1,7 +1,8 @@
-import ./generator { Weather }
-import ./marks { Mark }
-import ./puzzle { Puzzle }
-import ./sketch { district_from }
+// Helpers that write marks as text, and give puzzles without the wait for the generator.
+import ../generator { Weather }
+import ../marks { Mark }
+import ../puzzle { Puzzle }
+import ../sketch { district_from }
 
 // Reads marks such as "A.o/.../...", where `A` is an awning and `o` is open.
 pub fn marks_from(picture: Str) -> List<Mark> {
@@ -12,7 +13,7 @@ pub fn marks_from(picture: Str) -> List<Mark> {
   })
 }
 
-// Each weather's first district, which takes a while to generate. links.tests holds it to these.
+// Each weather's first district. pinned_districts.tests holds the generator to these.
 pub table first_sketch(weather: Weather) -> Str {
   :drizzle    => ". . . . 3 =3 / . # 1 . . / . . . . 2 / 1 1 . . # / # 1 . S . / - - =3 =1 =1"
   :shower     => "3 2 . . # . / # 3 # 1 . 1 / . . 2 . . . =2 / 1 . 1 0 . 0 =2 / . . # . . # / . 0 . S . . =2 / - - - - - =2"

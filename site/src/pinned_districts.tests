@@ -5,9 +5,9 @@ import sha256
 import test_tabs { css }
 import ./district { District, Street }
 import ./generator { Weather }
-import ./helpers { first_sketch }
 import ./levels { Level }
-import ./playing { drawing, open_level }
+import ./test_helpers/playing { drawing, open_level }
+import ./test_helpers/puzzles { first_sketch }
 
 fn linked(slug: Str) -> District {
   (Level.from_slug(slug) else panic("no such level")).puzzle().district
@@ -43,7 +43,7 @@ test "each weather's first link gives the district that it always has" {
   expect sketch_of(linked("{weather.name}-1")) == first_sketch(weather)
 }
 
-test "so do the other links that are listed at first, and each weather's last" {
+test "each weather's next nine links, and its last, give the districts that they always have" {
   set_time_limit(120s)
   (weather, pinned) = each(
     ("drizzle", "792d70 51d258 5a08d9 8f6428 769214 aa4426 896bd6 e7edcf 6bcbbf 2258b8"),

@@ -1,7 +1,7 @@
-// Helpers that write drafts as the ticket does, and make them at random.
+// Helpers that write drafts as text, and make them at random.
 import random { Rng }
-import ./draft { Draft, DraftSide, Plot, street_at }
-import ./names { cell_name, street_initial }
+import ../draft { Draft, DraftSide, Plot, street_at }
+import ../names { cell_name, street_initial }
 
 pub table plot_for(symbol: u8) -> Plot {
   'A'  => :awning
@@ -11,7 +11,8 @@ pub table plot_for(symbol: u8) -> Plot {
   else => :open
 }
 
-// Reads a picture such as "P#../A##./AAA./##S#". `signs` names streets, as in "4BC".
+// Reads a picture such as "P#../A##./AAA./##S#", which has the rows from the top. `signs` names
+// streets, as in "4BC".
 pub fn draft_from(picture: Str, signs: Str = "") -> Draft {
   plots = picture.replace("/", "").bytes.map(symbol => plot_for(symbol))
   var draft = Draft(DraftSide.of(picture.split('/').list().size) else panic("bad size"))
