@@ -1,12 +1,12 @@
 import random
-import ./test_helpers/drag_model { Spot, cells_on, in_steps, random_path }
+import ./test_helpers/drag_model { MapPoint, cells_on, in_steps, random_path }
 
 // This is a pixel, on the smallest map that's shown.
 const pixel = 1.0 / 32.0
 
-// The cells that are crossed between each spot and the next, without those that only go on.
-fn crossed(side: Int, spots: [Spot]) -> List<Int> {
-  points = spots.map(((x, y)) => Point { x, y })
+// The cells that are crossed between each point and the next, without those that only go on.
+fn crossed(side: Int, path: [MapPoint]) -> List<Int> {
+  points = path.map(((x, y)) => Point { x, y })
   var cells = List<Int>()
   for at in 1..points.size {
     cells.extend(cells_crossed(side, points[at - 1], points[at], pixel))

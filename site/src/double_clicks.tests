@@ -1,17 +1,13 @@
 // The first half of a double click can uncover the map, or Remix's question, under the second.
 import random
-import test_tabs { BoundingBox, BrowserTab, css, open_blank_tab, role, wait }
+import test_tabs { BrowserTab, css, open_blank_tab, role, wait }
+import ./test_helpers/drafts { fair_link, fair_picture, fair_signs }
+import ./test_helpers/layout { WindowPoint, middle }
 import ./test_helpers/making { click_signs, draw, link, picture }
 import ./test_helpers/playing { cell, click_cells, drawing }
+import ./test_helpers/saves { draft_key, progress_key }
 
 with test_tabs
-
-// A point in the window.
-data Spot { x: F64, y: F64 }
-
-fn middle(box: BoundingBox) -> Spot {
-  Spot { x: box.x + box.width / 2.0, y: box.y + box.height / 2.0 }
-}
 
 fn open_device(address: Str, is_phone: Bool) -> BrowserTab {
   tab = open_blank_tab()
@@ -21,15 +17,15 @@ fn open_device(address: Str, is_phone: Bool) -> BrowserTab {
   tab
 }
 
-// Clicks or taps whatever is at this spot.
-fn press_at(tab: BrowserTab, spot: Spot, is_phone: Bool) {
+// Clicks or taps whatever is at this point.
+fn press_at(tab: BrowserTab, point: WindowPoint, is_phone: Bool) {
   top = if tab.count(role(:dialog)) == 1 { role(:dialog) } else { css("body") }
   box = tab.bounding_box(top)
   if is_phone {
-    tab.finger_down(top, spot.x - box.x, spot.y - box.y)
+    tab.finger_down(top, point.x - box.x, point.y - box.y)
     tab.finger_up()
   } else {
-    tab.point_at(top, spot.x - box.x, spot.y - box.y)
+    tab.point_at(top, point.x - box.x, point.y - box.y)
     tab.pointer_down()
     tab.pointer_up()
   }
@@ -37,22 +33,22 @@ fn press_at(tab: BrowserTab, spot: Spot, is_phone: Bool) {
 
 fn double_press(tab: BrowserTab, target: Str, is_phone: Bool, gap: Duration) {
   wait(1s)
-  spot = middle(tab.bounding_box(target))
-  press_at(tab, spot, is_phone)
+  point = middle(tab.bounding_box(target))
+  press_at(tab, point, is_phone)
   wait(gap)
-  press_at(tab, spot, is_phone)
+  press_at(tab, point, is_phone)
 }
 
 test "a double click in Puzzles doesn't paint the map that it opens" {
   set_time_limit(120s)
   gap = each(100ms, 300ms)
   tab = open_device("/?make", is_phone: false)
-  draw(tab, ".AAP/PP.A/##.A/SA..")
-  click_signs(tab, "4 B C")
+  draw(tab, fair_picture)
+  click_signs(tab, fair_signs)
   tab.visit("/?play=lesson-2")
   tab.click("Puzzles")
   double_press(tab, "Make your own", is_phone: false, gap)
-  expect picture(tab) == ".AAP/PP.A/##.A/SA.." and link(tab) == "home-ppp2-43pp-xxpp-sppp-xxx1-x21x"
+  expect picture(tab) == fair_picture and link(tab) == fair_link
   tab.click("Puzzles")
   double_press(tab, "Lesson 3: Street signs", is_phone: false, gap)
   expect drawing(tab) == "p#../.#.p/...#/##S."
@@ -75,8 +71,8 @@ test "two quick clicks or taps on a cell count as two" {
 }
 
 fn saves(tab: BrowserTab) -> (Text?, Text?) {
-  progress = tab.stored(:unsent, "driest-way-home")?.cut_text(`"marks"`).1
-  (progress.map(it => "{it}"), tab.stored(:unsent, "driest-way-home-draft"))
+  progress = tab.stored(:unsent, progress_key)?.cut_text(`"marks"`).1
+  (progress.map(it => "{it}"), tab.stored(:unsent, draft_key))
 }
 
 test "no double click or tap that begins on a dialog changes what's under it" {
@@ -95,9 +91,13 @@ test "no double click or tap that begins on a dialog changes what's under it" {
       wait(1s)
       x = board.x + drift + rng.float() * (board.width - 2.0 * drift)
       y = board.y + rng.float() * board.width
-      press_at(tab, Spot { x, y }, is_phone)
+      press_at(tab, WindowPoint { x, y }, is_phone)
       wait(Duration.from_ms(rng.below(450)))
-      press_at(tab, Spot { x: x + rng.float() * drift, y: y - rng.float() * drift }, is_phone)
+      press_at(
+        tab,
+        WindowPoint { x: x + rng.float() * drift, y: y - rng.float() * drift },
+        is_phone,
+      )
       expect saves(tab) == before
       if tab.address() == address { tab.press("escape") } else { tab.back() }
     }
@@ -109,7 +109,10 @@ test "a double press that begins on a sign's place and strays onto a cell doesn'
   is_phone = each(false, true)
   tab = open_device("/?make", is_phone)
   box = tab.bounding_box(cell("A1"))
-  for x in [box.x - 4.0, box.x + 4.0] { press_at(tab, Spot { x, y: middle(box).y }, is_phone) }
+  for x in [box.x - 4.0, box.x + 4.0] {
+    press_at(tab, WindowPoint { x, y: middle(box).y }, is_phone)
+  }
+
   expect picture(tab) == "...../...../...../...../S...."
 }
 
@@ -144,8 +147,8 @@ test "a press that comes half a second later, or on another cell, is a press of 
   tab = open_device("/?play=lesson-2", is_phone)
   tab.click("Puzzles")
   wait(1s)
-  spot = middle(tab.bounding_box("Make your own"))
-  press_at(tab, spot, is_phone)
+  point = middle(tab.bounding_box("Make your own"))
+  press_at(tab, point, is_phone)
   press_at(tab, middle(tab.bounding_box(cell("E5"))), is_phone)
   expect tab.is_visible("E5: awning")
 
@@ -165,7 +168,7 @@ test "a double click on a Remix that doesn't ask presses nothing beside the draf
   tab.back()
   wait(1s)
 
-  spot = Spot { x: middle(size).x, y: max(size.y, remix.y) + 2.0 }
-  for _ in 0..2 { press_at(tab, spot, is_phone: false) }
+  point = WindowPoint { x: middle(size).x, y: max(size.y, remix.y) + 2.0 }
+  for _ in 0..2 { press_at(tab, point, is_phone: false) }
   expect picture(tab) == "P#P./A##./AAA./##S#"
 }

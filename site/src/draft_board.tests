@@ -1,6 +1,7 @@
 import test_tabs { css, open_blank_tab, open_tab, role }
 import ./test_helpers/making { draw, numbers, picture, remark }
 import ./test_helpers/playing { cell, click_cells, drawing, open_level }
+import ./test_helpers/saves { progress_key }
 
 with test_tabs
 
@@ -110,12 +111,12 @@ test "the train seats 26, and the largest draft fits a small phone" {
 test "no key reaches a puzzle from the draft, and the last level is still the one to resume" {
   tab = open_level("lesson-2")
   click_cells(tab, "A1")
-  saved = tab.stored(:unsent, "driest-way-home")
+  saved = tab.stored(:unsent, progress_key)
   tab.click("Puzzles")
   tab.click("Make your own")
   for key in ["n", "n", "n", "s", "ctrl+z"] { tab.press(key) }
   click_cells(tab, "B1")
-  expect tab.stored(:unsent, "driest-way-home") == saved
+  expect tab.stored(:unsent, progress_key) == saved
   tab.back()
   expect drawing(tab) == "A.p#/.#.p/.#+#/..S#" and tab.attribute("Awning", "aria-pressed") == "true"
 }

@@ -2,16 +2,17 @@
 import json
 import random
 import test_tabs { BrowserTab, css, open_tab }
-import ./draft { Draft, Plot }
+import ./draft { Plot }
 import ./test_helpers/drafts { draft_from }
-import ./test_helpers/drag_model { Spot, cells_on, in_steps, random_path }
+import ./test_helpers/drag_model { MapPoint, cells_on, in_steps, random_path }
 import ./test_helpers/making { draw, picture, remark }
 import ./test_helpers/playing { click_cells, drawing, open_level }
+import ./test_helpers/saves { draft_key }
 
 with test_tabs
 
-// The mouse is reported at just these spots.
-fn drag(tab: BrowserTab, path: [Spot]) {
+// The mouse is reported at just these points.
+fn drag(tab: BrowserTab, path: [MapPoint]) {
   size = tab.bounding_box(css(".cells")).width / F64(tab.count(css(".initial")) / 2)
   for at, (x, y) in path {
     tab.point_at(css(".cells"), x * size, y * size)
@@ -93,9 +94,9 @@ test "any drag on a draft paints just what it passes, at any speed" {
     }
 
     for steps in [1, 2 + rng.below(6)] {
-      tab.store(:unsent, "driest-way-home-draft", json.encode(before))
+      tab.store(:unsent, draft_key, json.encode(before))
       drag(tab, in_steps(path, steps))
-      expect tab.stored(:unsent, "driest-way-home-draft") == json.encode(expected)
+      expect tab.stored(:unsent, draft_key) == json.encode(expected)
     }
   }
 }

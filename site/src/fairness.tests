@@ -2,7 +2,7 @@ import random
 import ./draft { Clue, Draft }
 import ./puzzle { Puzzle }
 import ./solver { next_deduction }
-import ./test_helpers/drafts { draft_from, names_of, random_draft }
+import ./test_helpers/drafts { draft_from, fair_words, names_of, random_draft }
 
 fn said_of(picture: Str, signs: Str = "") -> Text {
   draft = draft_from(picture, signs: signs)
@@ -14,7 +14,7 @@ test "the verdict is the first that applies" {
   expect said_of("P#P#/.###/..#P/S..#") == "Bo at C1 can't reach the station."
   expect said_of("P.../..../..../S...") == "Add an awning."
   expect said_of("P##./A###/A###/S###") == "1 cell can't be worked out."
-  expect said_of("P##./A###/A###/S###", signs: "D") == "Fair: one solution, and no guessing."
+  expect said_of("P##./A###/A###/S###", signs: "D") == fair_words
 }
 
 test "the rings are on the cells that no clue decides" {

@@ -6,10 +6,9 @@ import ./levels { Level }
 import ./link { link_to }
 import ./marks { blank_marks, fewest_awnings }
 import ./nudge { nudge_for }
-import ./test_helpers/drafts { draft_from, random_draft, snake }
+import ./test_helpers/drafts { draft_from, fair_link, random_draft, snake }
 import ./test_helpers/playing { click_cells, drawing, open_level }
 
-const fair_link = "home-ppp2-43pp-xxpp-sppp-xxx1-x21x"
 const notice = "That link doesn't name a puzzle, so here's another."
 
 test "a draft's link opens just when it's fair, and then has its awnings" (seed: u32) {

@@ -1,6 +1,6 @@
 // Things that can happen between a press on the map and its release.
 import test_tabs { BrowserTab, css }
-import ./test_helpers/playing { cell, click_cells, drawing, open_level, wait_for_map }
+import ./test_helpers/playing { cell, click_cells, drawing, open_level }
 
 with test_tabs
 

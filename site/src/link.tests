@@ -1,12 +1,14 @@
 // People have these links, so the form that's pinned here must keep its meaning.
 import random
 import ./fairness { plain_fault }
-import ./test_helpers/drafts { draft_from, random_draft, snake }
+import ./test_helpers/drafts {
+  draft_from, fair_link, fair_picture, fair_signs, random_draft, snake,
+}
 
 test "a link has the form that README.md gives" {
-  district = draft_from(".AAP/PP.A/##.A/SA..", signs: "4BC").district()
-  expect link_to(district) == "home-ppp2-43pp-xxpp-sppp-xxx1-x21x"
-  expect read_link("home-ppp2-43pp-xxpp-sppp-xxx1-x21x") == district
+  district = draft_from(fair_picture, signs: fair_signs).district()
+  expect link_to(district) == fair_link
+  expect read_link(fair_link) == district
 }
 
 test "a number above 9 is a letter" {

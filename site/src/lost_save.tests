@@ -1,10 +1,10 @@
 // A save that can't be read isn't salvaged, but the player is told.
 import test_tabs { BrowserTab, css, open_tab, role, wait }
-import ./test_helpers/playing { click_cells, cut_save, drawing, open_level, wait_for_map }
+import ./test_helpers/playing { click_cells, drawing, open_level, wait_for_map }
+import ./test_helpers/saves { cut_save, progress_key }
 
 with test_tabs
 
-const save_key = "driest-way-home"
 const notice = "Your saved progress couldn't be read, so every puzzle starts afresh."
 const readable = `{"solved": ["lesson-2"]}`
 
@@ -20,8 +20,8 @@ fn ticks(tab: BrowserTab) -> List<Text> {
 // `earlier` is what an earlier build saved. The planter has seen no save, so it can't mend one.
 fn open_with(address: Str, save: Str?, earlier: Str? = none) -> BrowserTab {
   planter = open_tab("/?make")
-  planter.store(:local, save_key, earlier)
-  planter.store(:unsent, save_key, save)
+  planter.store(:local, progress_key, earlier)
+  planter.store(:unsent, progress_key, save)
   planter.close()
   open_tab(address)
 }
@@ -73,7 +73,7 @@ test "the player is told just when the save that counts can't be read, and then 
 test "a tab that's open when its save is damaged loses nothing, and so says nothing" {
   tab = open_level("lesson-1")
   click_cells(tab, "A2")
-  tab.store(:unsent, save_key, "nonsense", is_heard: each(true, false))
+  tab.store(:unsent, progress_key, "nonsense", is_heard: each(true, false))
   click_cells(tab, "A3")
   expect not is_told(tab)
   tab.reload()
@@ -108,7 +108,7 @@ test "a second tab takes nothing from one that was open when its save was damage
   first.click("Next puzzle")
   wait(1s)
   click_cells(first, "A1 A2")
-  cut_save(first, save_key)
+  cut_save(first, progress_key)
   second = open_level("lesson-3")
   expect not is_told(second) and first.is_enabled("Undo")
   for _ in 0..2 {

@@ -1,4 +1,5 @@
 import test_tabs { BoundingBox, BrowserTab, css, role, wait }
+import ./test_helpers/layout { middle }
 import ./test_helpers/playing { badge, cell, click_cells, open_level }
 
 with test_tabs
@@ -27,8 +28,6 @@ test "Cloudburst 2 shows A to H and 1 to 8, as well as its six signs" {
   }
 }
 
-fn middle(box: BoundingBox) -> (F64, F64) { (box.x + box.width / 2.0, box.y + box.height / 2.0) }
-
 test "a map of any size names every street, away from the counts, and has room for a finger" {
   set_time_limit(120s)
   (slug, side) =
@@ -47,8 +46,8 @@ test "a map of any size names every street, away from the counts, and has room f
       (letter, number) = (boxes[at], boxes[side + at])
       crossing = tab.bounding_box(cell(initials[at] + initials[side + at]))
       expect crossing.width >= 32.0
-      expect (middle(letter).0 - middle(crossing).0).abs() < 2.0
-      expect (middle(number).1 - middle(crossing).1).abs() < 2.0
+      expect (middle(letter).x - middle(crossing).x).abs() < 2.0
+      expect (middle(number).y - middle(crossing).y).abs() < 2.0
 
       // No sign is in the line that the numbers are read down.
       expect not signs.any(sign => sign.overlaps(BoundingBox { ..number, y: sign.y }))

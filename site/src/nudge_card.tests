@@ -1,6 +1,7 @@
 import random
 import test_tabs { BrowserTab, css }
 import ./test_helpers/playing { cell, click_cells, drawing, open_level }
+import ./test_helpers/saves { progress_key }
 
 with test_tabs
 
@@ -76,7 +77,7 @@ test "a nudge counts every wrong mark, of either kind, and none that's right" {
 test "a saved mark on a building isn't called wrong, since nobody could take it back" {
   tab = open_level("lesson-1")
   marks = `"undecided", "awning"` + `, "undecided"`.repeat(14)
-  tab.store(:unsent, "driest-way-home", `{"marks": {"lesson-1": [` + marks + `]}}`)
+  tab.store(:unsent, progress_key, `{"marks": {"lesson-1": [` + marks + `]}}`)
   tab.reload()
   expect ask_twice(tab)[0] == "Look at Ada's ways to the station."
   tab.click("Mark it for me")

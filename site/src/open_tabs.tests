@@ -1,12 +1,11 @@
 // A tab that's open loses nothing to a damaged save, whatever happens next.
 import test_tabs { BrowserTab, css, open_tab, role }
 import ./test_helpers/making { picture }
-import ./test_helpers/playing { cell, click_cells, cut_save, drawing, open_level }
+import ./test_helpers/playing { cell, click_cells, drawing, open_level }
+import ./test_helpers/saves { cut_save, draft_key, progress_key }
 
 with test_tabs
 
-const progress_key = "driest-way-home"
-const draft_key = "driest-way-home-draft"
 const lesson = "Lesson 2: The long way round"
 const draft_page = "Make your own"
 

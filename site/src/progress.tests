@@ -1,5 +1,6 @@
 import test_tabs { css, open_blank_tab, open_tab, role }
-import ./test_helpers/playing { cell, click_cells, drawing, open_level, wait_for_map }
+import ./test_helpers/playing { cell, click_cells, drawing, open_level }
+import ./test_helpers/saves { progress_key }
 
 with test_tabs
 
@@ -29,7 +30,7 @@ test "a solved level stays ticked after it's started over" {
 
 test "solving the last puzzle that's listed brings ten more" {
   tab = open_level("lesson-1")
-  tab.store(:unsent, "driest-way-home", `{"solved": ["shower-10"]}`)
+  tab.store(:unsent, progress_key, `{"solved": ["shower-10"]}`)
   tab.click("Puzzles")
   expect tab.count(css("a[aria-label^=Shower]")) == 20
     and tab.count(css("a[aria-label^=Drizzle]")) == 10
@@ -82,7 +83,7 @@ test "two tabs on one level share their marks, and one's Undo can't erase the ot
 test "a bad link says so, and damaged saves are passed over" {
   tab = open_level("hail-3")
   expect tab.texts(role(:alert)) == ["That link doesn't name a puzzle, so here's another."]
-  tab.store(:unsent, "driest-way-home", each("nonsense", `{"marks": {"lesson-1": ["awning"]}}`))
+  tab.store(:unsent, progress_key, each("nonsense", `{"marks": {"lesson-1": ["awning"]}}`))
   tab.reload()
   expect drawing(tab) == "p#p./.##./..../##S#"
 }
@@ -127,7 +128,7 @@ test "progress that an earlier build saved is carried on, and doesn't come back 
   tab = open_blank_tab()
   marks = `"marks": {"lesson-2": ["awning"` + `, "undecided"`.repeat(15) + `]}`
   earlier = `{"last_played": "lesson-2", "solved": ["lesson-1"], ` + marks + `}`
-  tab.store(:local, "driest-way-home", earlier)
+  tab.store(:local, progress_key, earlier)
   tab.visit("/")
   expect drawing(tab) == "A.p#/.#.p/.#+#/..S#"
   tab.click("Start over")
@@ -138,5 +139,5 @@ test "progress that an earlier build saved is carried on, and doesn't come back 
   expect tab.texts(css("a.solved")) == ["1"]
 
   // It's left there, in case that build is put back.
-  expect tab.stored(:local, "driest-way-home") == earlier
+  expect tab.stored(:local, progress_key) == earlier
 }

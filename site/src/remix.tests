@@ -1,18 +1,14 @@
 import json
-import test_tabs { BrowserTab, css, open_tab, role, wait }
+import test_tabs { BrowserTab, css, role, wait }
 import ./draft { Draft, Plot }
 import ./fairness { judge }
 import ./generator { Weather }
 import ./levels { Level, lessons }
-import ./test_helpers/drafts { draft_from }
-import ./test_helpers/making { click_signs, draw, link, picture, rings, signs, verdict }
+import ./test_helpers/drafts { draft_from, fair_link, fair_picture, fair_signs, fair_words }
+import ./test_helpers/making { click_signs, link, open_draft, picture, rings, signs, verdict }
 import ./test_helpers/playing { click_cells, open_level, wait_for_map }
 import ./test_helpers/puzzles { first_puzzle }
-
-const fair = "Fair: one solution, and no guessing."
-const fair_picture = ".AAP/PP.A/##.A/SA.."
-const fair_link = "home-ppp2-43pp-xxpp-sppp-xxx1-x21x"
-const draft_key = "driest-way-home-draft"
+import ./test_helpers/saves { draft_key, progress_key }
 
 fn solve_fair_link() -> BrowserTab {
   tab = open_level(fair_link)
@@ -42,10 +38,10 @@ test "Drizzle 1 is remixed, stripped of its signs and made fair again" with test
   tab = open_level("drizzle-1")
   expect not tab.is_visible("Remix")
   click_cells(tab, "A1 B1 C1 D2 A3 B3 C3 C4 E5")
-  saved = tab.stored(:unsent, "driest-way-home")
+  saved = tab.stored(:unsent, progress_key)
   tab.click("Remix")
   expect tab.address() == "/?make" and picture(tab) == "AAA.P/.#PA./AAA.P/PPA.#/#P.SA"
-  expect signs(tab) == "1=3 C=3 D=1 E=1" and verdict(tab) == fair
+  expect signs(tab) == "1=3 C=3 D=1 E=1" and verdict(tab) == fair_words
 
   first_link = link(tab)
   click_signs(tab, "1 C D E E D C 1")
@@ -56,7 +52,7 @@ test "Drizzle 1 is remixed, stripped of its signs and made fair again" with test
     ("C=3", "6 cells can't be worked out."),
     ("1=3 C=3", "3 cells can't be worked out."),
     ("1=3 C=3 D=1", "1 cell can't be worked out."),
-    ("1=3 5=1 C=3 D=1", fair),
+    ("1=3 5=1 C=3 D=1", fair_words),
   ] {
     tab.click("Add a clue")
     expect signs(tab) == added and verdict(tab) == said
@@ -65,15 +61,13 @@ test "Drizzle 1 is remixed, stripped of its signs and made fair again" with test
   tab.back()
   wait_for_map(tab)
   expect tab.texts(css(".standing")) == ["Solved"]
-  expect tab.stored(:unsent, "driest-way-home") == saved
+  expect tab.stored(:unsent, progress_key) == saved
 }
 
 test "Undo brings back the draft that a remix replaced, even one from another visit"
     with test_tabs {
   set_time_limit(120s)
-  tab = open_tab("/?make")
-  draw(tab, ".AAP/PP.A/##.A/SA..")
-  click_signs(tab, "4 B C")
+  tab = open_draft(fair_picture, fair_signs)
   first_link = link(tab)
   tab.click("Puzzles")
   tab.click("Lesson 5: Follow the leader")
@@ -81,11 +75,11 @@ test "Undo brings back the draft that a remix replaced, even one from another vi
   click_cells(tab, "B1 C1 D1 E2 E3 B4 E4 D5")
   expect remix_asks(tab)
   tab.click("Replace it")
-  expect verdict(tab) == fair and picture(tab).starts_with("PAAAP/")
+  expect verdict(tab) == fair_words and picture(tab).starts_with("PAAAP/")
 
   tab.click("Undo")
   for _ in 0..2 {
-    expect picture(tab) == ".AAP/PP.A/##.A/SA.." and signs(tab) == "4=1 B=2 C=1"
+    expect picture(tab) == fair_picture and signs(tab) == "4=1 B=2 C=1"
     expect link(tab) == first_link and first_link is not none
     tab.reload()
   }
@@ -94,16 +88,14 @@ test "Undo brings back the draft that a remix replaced, even one from another vi
 test "a homemade district is remixed into the draft that it came from" with test_tabs {
   tab = solve_fair_link()
   expect not remix_asks(tab)
-  expect picture(tab) == ".AAP/PP.A/##.A/SA.."
-  expect link(tab) == "home-ppp2-43pp-xxpp-sppp-xxx1-x21x"
+  expect picture(tab) == fair_picture
+  expect link(tab) == fair_link
 }
 
 test "Remix asks before it replaces a drawing, and Keep it or Escape changes nothing"
     with test_tabs {
   set_time_limit(120s)
-  tab = open_tab("/?make")
-  draw(tab, fair_picture)
-  click_signs(tab, "4 B C")
+  tab = open_draft(fair_picture, fair_signs)
   tab.visit("/?play=drizzle-1")
   wait_for_map(tab)
   click_cells(tab, "A1 B1 C1 D2 A3 B3 C3 C4 E5")
@@ -124,9 +116,7 @@ test "Remix asks before it replaces a drawing, and Keep it or Escape changes not
 }
 
 test "Remix doesn't ask about the draft that's just been played" with test_tabs {
-  tab = open_tab("/?make")
-  draw(tab, fair_picture)
-  click_signs(tab, "4 B C")
+  tab = open_draft(fair_picture, fair_signs)
   tab.click("Play it")
   click_cells(tab, "B1 C1 D2 D3 B4")
   expect not remix_asks(tab) and link(tab) == fair_link
@@ -134,7 +124,7 @@ test "Remix doesn't ask about the draft that's just been played" with test_tabs 
 
 // The drafts that could be lost differ as little as they can from those that couldn't.
 test "Remix replaces a draft unasked just when there's nothing to lose" with test_tabs {
-  remixed = draft_from(fair_picture, signs: "4BC")
+  remixed = draft_from(fair_picture, signs: fair_signs)
   var draft = each(Draft(4), Draft(8), copy remixed)
   touch = each("none", "sign", "size", "awning", "building", "person", "station")
   match touch {

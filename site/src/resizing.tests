@@ -1,23 +1,13 @@
-import test_tabs { BrowserTab, open_tab }
-import ./test_helpers/making { click_signs, draw, link, numbers, picture, rings, signs, verdict }
+import test_tabs { open_tab }
+import ./test_helpers/drafts { fair_link, fair_picture, fair_signs, fair_words }
+import ./test_helpers/making { draw, link, numbers, open_draft, picture, rings, signs, verdict }
 import ./test_helpers/playing { click_cells, open_level }
 
 with test_tabs
 
-const fair = "Fair: one solution, and no guessing."
-const fair_picture = ".AAP/PP.A/##.A/SA.."
-const fair_link = "home-ppp2-43pp-xxpp-sppp-xxx1-x21x"
-
-fn open_draft(wanted: Str, streets: Str) -> BrowserTab {
-  tab = open_tab("/?make")
-  draw(tab, wanted)
-  click_signs(tab, streets)
-  tab
-}
-
 test "a larger size adds open streets, and is judged afresh" {
-  tab = open_draft(fair_picture, "4 B C")
-  expect verdict(tab) == fair and link(tab) == fair_link
+  tab = open_draft(fair_picture, fair_signs)
+  expect verdict(tab) == fair_words and link(tab) == fair_link
   tab.click("5 × 5")
   expect picture(tab) == "...../.AAP./PP.A./##.A./SA..." and numbers(tab) == "2 4 3"
   expect signs(tab) == "5=1 B=2 C=1"
@@ -25,12 +15,12 @@ test "a larger size adds open streets, and is judged afresh" {
   tab.click("Add a clue")
   expect signs(tab) == "1=0 5=1 B=2 C=1"
   tab.click("Add a clue")
-  expect signs(tab) == "1=0 5=1 B=2 C=1 E=0" and verdict(tab) == fair
+  expect signs(tab) == "1=0 5=1 B=2 C=1 E=0" and verdict(tab) == fair_words
 }
 
 test "going larger and back gives the same draft and link, even after a reload" {
   set_time_limit(120s)
-  tab = open_draft(fair_picture, "4 B C")
+  tab = open_draft(fair_picture, fair_signs)
   tab.click("8 × 8")
   expect link(tab) is none
   expect picture(tab) == "......../".repeat(4) + ".AAP..../PP.A..../##.A..../SA......"

@@ -1,17 +1,16 @@
 import test_tabs { open_tab, role }
-import ./test_helpers/making { click_signs, draw, link, picture, signs }
-import ./test_helpers/playing { cell, click_cells, cut_save, drawing, open_level }
+import ./test_helpers/drafts { fair_link, fair_picture, fair_signs }
+import ./test_helpers/making { link, open_draft, picture, signs }
+import ./test_helpers/playing { cell, click_cells, drawing, open_level }
+import ./test_helpers/saves { cut_save, draft_key }
 
 with test_tabs
 
-const draft_key = "driest-way-home-draft"
 const blank = "...../...../...../...../S...."
 const notice = "The draft that you had saved couldn't be read."
 
 test "a draft is kept through a reload, with its signs" {
-  tab = open_tab("/?make")
-  draw(tab, ".AAP/P..A/##.A/SA..")
-  click_signs(tab, "4 B")
+  tab = open_draft(".AAP/P..A/##.A/SA..", "4 B")
   tab.reload()
   expect picture(tab) == ".AAP/P..A/##.A/SA.." and signs(tab) == "4=1 B=2"
   expect tab.count(role(:alert)) == 0
@@ -82,15 +81,13 @@ test "a tab that's open when its draft is damaged loses nothing, and so says not
 }
 
 test "a second tab takes nothing from one that was open when its draft was damaged" {
-  first = open_tab("/?make")
-  draw(first, ".AAP/PP.A/##.A/SA..")
-  click_signs(first, "4 B C")
+  first = open_draft(fair_picture, fair_signs)
   cut_save(first, draft_key)
   second = open_tab("/?make")
   for _ in 0..2 {
     for tab in [first, second] {
-      expect picture(tab) == ".AAP/PP.A/##.A/SA.." and tab.count(role(:alert)) == 0
-      expect link(tab) == "home-ppp2-43pp-xxpp-sppp-xxx1-x21x"
+      expect picture(tab) == fair_picture and tab.count(role(:alert)) == 0
+      expect link(tab) == fair_link
     }
 
     first.reload()

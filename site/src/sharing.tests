@@ -1,17 +1,9 @@
-import test_tabs { BrowserTab, css, open_tab }
-import ./test_helpers/making { click_signs, draw, link, picture, remark, signs, verdict }
+import test_tabs { css, open_tab }
+import ./test_helpers/drafts { fair_link, fair_picture, fair_signs }
+import ./test_helpers/making { draw, link, open_draft, picture, remark, signs, verdict }
 import ./test_helpers/playing { cell, click_cells, drawing }
 
 with test_tabs
-
-const fair_link = "home-ppp2-43pp-xxpp-sppp-xxx1-x21x"
-
-fn open_fair_draft() -> BrowserTab {
-  tab = open_tab("/?make")
-  draw(tab, ".AAP/PP.A/##.A/SA..")
-  click_signs(tab, "4 B C")
-  tab
-}
 
 test "a draft has a link just while it's fair" {
   tab = open_tab("/?make")
@@ -35,7 +27,7 @@ test "a large draft's link goes at once when it's changed" {
 }
 
 test "Copy link copies the whole address that shows, and it opens in a friend's browser" {
-  tab = open_fair_draft()
+  tab = open_draft(fair_picture, fair_signs)
   tab.click("Copy link")
   expect remark(tab) == "Link copied." and tab.copied() == tab.value("Link")
   expect tab.value("Link").starts_with("http") and link(tab) == fair_link
@@ -45,13 +37,13 @@ test "Copy link copies the whole address that shows, and it opens in a friend's 
 }
 
 test "Play it opens the district unmarked, and Back finds the draft as it was" {
-  tab = open_fair_draft()
+  tab = open_draft(fair_picture, fair_signs)
   tab.click("Play it")
   expect tab.address() == "/?play={fair_link}" and tab.texts(css("h2")) == ["A homemade district"]
   expect drawing(tab) == "...p/pp../##../S..."
   click_cells(tab, "A1")
   tab.back()
-  expect picture(tab) == ".AAP/PP.A/##.A/SA.." and link(tab) == fair_link
+  expect picture(tab) == fair_picture and link(tab) == fair_link
   tab.click("Undo")
   expect signs(tab) == "4=1 B=2"
 }

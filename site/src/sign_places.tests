@@ -1,13 +1,11 @@
 import test_tabs { css, open_tab }
-import ./test_helpers/making { click_signs, draw, signs }
+import ./test_helpers/making { click_signs, open_draft, signs }
 import ./test_helpers/playing { click_cells }
 
 with test_tabs
 
 test "a click adds or removes a sign, whose count follows the awnings" {
-  tab = open_tab("/?make")
-  draw(tab, ".AAP/P..A/##.A/SA..")
-  click_signs(tab, "4 B C")
+  tab = open_draft(".AAP/P..A/##.A/SA..", "4 B C")
   expect signs(tab) == "4=1 B=2 C=1"
   click_cells(tab, "C4")
   click_signs(tab, "B")

@@ -1,7 +1,7 @@
 import random
 import test_tabs { BrowserTab, css, open_tab }
 import ./fairness { judge }
-import ./test_helpers/drafts { draft_from, names_of }
+import ./test_helpers/drafts { draft_from, fair_words, names_of }
 import ./test_helpers/making { click_signs, draw, link, numbers, picture, rings, verdict }
 import ./test_helpers/playing { cell, click_cells }
 
@@ -32,7 +32,7 @@ test "the cells that can't be worked out are ringed, until a clue decides them" 
   click_signs(tab, "D")
   expect verdict(tab) == "1 cell can't be worked out." and rings(tab) == "C1"
   click_signs(tab, "1")
-  expect verdict(tab) == "Fair: one solution, and no guessing." and rings(tab) == ""
+  expect verdict(tab) == fair_words and rings(tab) == ""
 }
 
 // In the next test's draft, each building beyond the first 36 takes away one of six rings.

@@ -9,31 +9,21 @@ import sys
 
 sys.dont_write_bytecode = True
 from support.chromium import open_site
-from support.playing import expect_awnings
-
-MIDDLE = """name => {
-  const box = document.querySelector(`button[aria-label^="${name}:"]`).getBoundingClientRect()
-  return { x: box.x + box.width / 2, y: box.y + box.height / 2 }
-}"""
-
-
-def mouse(tab, event, cell, button):
-    tab.call("Input.dispatchMouseEvent", type=event, button=button, **tab.run(MIDDLE, cell))
-
+from support.playing import expect_awnings, middle_of, mouse
 
 with open_site(os.environ["SITE"]) as tab:
     tab.visit("/?play=lesson-1")
     tab.wait_for(".cells")
-    mouse(tab, "mousePressed", "A3", "left")
-    mouse(tab, "mouseMoved", "B3", "left")
+    mouse(tab, "mousePressed", middle_of(tab, "A3"))
+    mouse(tab, "mouseMoved", middle_of(tab, "B3"))
     for cell in ["D3", "D2", "D1"]:
-        mouse(tab, "mouseMoved", cell, "none")
+        mouse(tab, "mouseMoved", middle_of(tab, cell), button="none")
     expect_awnings(tab, "A3 B3")
 
     # The same, with no move before the release is lost.
-    mouse(tab, "mousePressed", "D1", "left")
+    mouse(tab, "mousePressed", middle_of(tab, "D1"))
     for cell in ["D2", "D3"]:
-        mouse(tab, "mouseMoved", cell, "none")
+        mouse(tab, "mouseMoved", middle_of(tab, cell), button="none")
     expect_awnings(tab, "D1 A3 B3")
 
     # Each drag has ended, and is a move of its own.

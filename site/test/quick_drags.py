@@ -9,17 +9,13 @@ import sys
 
 sys.dont_write_bytecode = True
 from support.chromium import open_site
-from support.playing import expect_awnings
+from support.playing import expect_awnings, mouse
 
 # Gives a point in the window, for one in cells from the map's top left corner.
 POINT = """(x, y) => {
   const box = document.querySelector("#cell-0").getBoundingClientRect()
   return { x: box.x + x * box.width, y: box.y + y * box.height }
 }"""
-
-
-def mouse(tab, event, point):
-    tab.call("Input.dispatchMouseEvent", type=event, button="left", **point)
 
 
 def undo(tab):

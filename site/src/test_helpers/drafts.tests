@@ -51,3 +51,11 @@ pub fn random_draft(side: DraftSide, edit rng: Rng) -> Draft {
 
 // One long way home.
 pub const snake = "P#...#SA/.#.#..#./.#..#.#./.##.#.#./.#..#.#./.#.#..#./.#.#.#../...#...#"
+
+// A draft that's fair. Its link is written out, since people have links like it.
+pub const fair_picture = ".AAP/PP.A/##.A/SA.."
+pub const fair_signs = "4 B C"
+pub const fair_link = "home-ppp2-43pp-xxpp-sppp-xxx1-x21x"
+
+// What's said of any fair draft.
+pub const fair_words = "Fair: one solution, and no guessing."

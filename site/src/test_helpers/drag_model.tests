@@ -5,7 +5,7 @@ import random { Rng }
 pub type Place = (Int, Int)
 
 // A point in cells from the map's top left corner, so the middle of A1 is (0.5, 0.5).
-pub type Spot = (F64, F64)
+pub type MapPoint = (F64, F64)
 
 // It starts on the map, and may stray up to two cells off it.
 pub fn random_path(side: Int, edit rng: Rng) -> List<Place> {
@@ -18,17 +18,17 @@ pub fn random_path(side: Int, edit rng: Rng) -> List<Place> {
 }
 
 // Where the pointer is reported, if each line of the path takes this many steps.
-pub fn in_steps(path: [Place], steps: Int) -> List<Spot> {
-  var spots: List<Spot> = [(F64(path[0].0) + 0.5, F64(path[0].1) + 0.5)]
+pub fn in_steps(path: [Place], steps: Int) -> List<MapPoint> {
+  var points: List<MapPoint> = [(F64(path[0].0) + 0.5, F64(path[0].1) + 0.5)]
   for at in 1..path.size {
     ((x, y), (to_x, to_y)) = (path[at - 1], path[at])
     for step in 1..=steps {
       along = (F64((to_x - x) * step) / F64(steps), F64((to_y - y) * step) / F64(steps))
-      spots.push((F64(x) + 0.5 + along.0, F64(y) + 0.5 + along.1))
+      points.push((F64(x) + 0.5 + along.0, F64(y) + 0.5 + along.1))
     }
   }
 
-  spots
+  points
 }
 
 // The cells that it passes, in order. It walks each line, over whichever border comes next.

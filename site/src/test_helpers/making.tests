@@ -1,5 +1,5 @@
 // Helpers for the tests of the page at ?make.
-import test_tabs { BrowserTab, becomes_true, css }
+import test_tabs { BrowserTab, becomes_true, css, open_tab }
 import ../draft { Draft, street_at }
 import ../names { cell_name, street_initial }
 import ./playing { drawing }
@@ -42,6 +42,14 @@ pub fn click_signs(tab: BrowserTab, streets: Str) {
   for street in streets.split(' ') {
     tab.click(css("#sign-{initials(tab).find(street) else panic("no such street")}"))
   }
+}
+
+// Opens a tab at ?make, and draws this picture with signs on these streets.
+pub fn open_draft(wanted: Str, streets: Str) -> BrowserTab {
+  tab = open_tab("/?make")
+  draw(tab, wanted)
+  click_signs(tab, streets)
+  tab
 }
 
 // The signs that are drawn, as in "4=1 B=2".

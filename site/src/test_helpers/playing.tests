@@ -11,12 +11,6 @@ pub fn wait_for_map(tab: BrowserTab) {
   expect becomes_true(30s, () => tab.count(css(".board")) == 1)
 }
 
-// Cuts a save to its first 40 characters, as another tab might.
-pub fn cut_save(tab: BrowserTab, key: Str, is_heard: Bool = true) {
-  whole = tab.stored(:unsent, key) else panic("nothing is saved")
-  tab.store(:unsent, key, whole.first_bytes(40), is_heard: is_heard)
-}
-
 // The button for a cell such as "B3".
 pub fn cell(name: Str) -> Text { css("button[aria-label^='{name}:']") }
 
