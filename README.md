@@ -155,14 +155,14 @@ A homemade link is solved in the same way, and gets the notice if that fails. Ea
 | The dash's timing and drawing, and the train. | src/dash.tests |
 | Painting by mouse, touch and keys, saving, and two tabs at once. | src/app.tests, src/progress.tests |
 | A drag is over once its pointer is up, whatever interrupted it. If it's let go in another window, it isn't over or saved until the mouse is next over the map. | src/interruptions.tests, test/lost_release.py |
-| A double click or tap that begins off the map changes no mark or draft, and doesn't answer Remix's question. | src/double_clicks.tests |
+| A double click or tap that begins off the map changes no mark or draft, and doesn't answer Remix's question. | src/double_press.tests |
 | No move slides the map under the pointer, except by a scroll bar that appears, and no tooltip takes a click. | src/steady_map.tests, src/tooltips.tests |
 | A hint's gauge can be read on a small phone. | src/range_card.tests |
 | Every street's letter or number shows, nothing at the map's edges overlaps, and the largest map fits a small phone. | src/map.tests |
 | Every drop shows whole, and covers no number or badge. | src/trail.tests |
 | Undo, Redo and Start over stay on one line. | src/toolbar.tests |
 | The player is told just when their save can't be read. The notice is an alert, but no real screen reader has been tried. | src/lost_save.tests |
-| An open tab loses no marks, ticks or draft to a damaged save, whether another tab opens or it's reloaded or closed. | src/open_tabs.tests |
+| An open tab loses no marks, ticks or draft to a damaged save, whether another tab opens or it's reloaded or closed. | src/save_keeper.tests |
 | Marks, solved levels and the draft outlast a browser that's killed. | test/crash.py |
 | Add a clue picks what judging every possible clue in full would, ties included. | src/fairness.tests |
 | A draft's link opens just when the draft is fair, keeps its form, and plays like any other puzzle. | src/homemade.tests, src/link.tests |

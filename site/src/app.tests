@@ -1,4 +1,4 @@
-import test_tabs { css, open_blank_tab, open_tab }
+import test_tabs { css, open_tab }
 import ./test_helpers/playing { cell, click_cells, drawing, open_level }
 
 with test_tabs
@@ -68,41 +68,6 @@ test "the map can be played by keys alone, and the arrows stop at its edge" {
   // The browser's own shortcuts don't mark anything.
   for key in ["up", "ctrl+a"] { tab.press(key) }
   expect tab.is_focused("D2: undecided")
-}
-
-test "a drag paints a street, even if it's let go off the map" {
-  tab = open_tab("/")
-  tab.point_at(cell("A3"), 20.0, 20.0)
-  tab.pointer_down()
-  tab.point_at(cell("C3"), 20.0, 20.0)
-  tab.point_at(cell("C3"), 20.0, 300.0)
-  tab.pointer_up()
-  tab.point_at(cell("D2"), 20.0, 20.0)
-  expect drawing(tab) == "p#p./.##./AAA./##S#"
-  tab.click("Undo")
-  expect drawing(tab) == "p#p./.##./..../##S#"
-}
-
-test "a second finger is ignored, and a touch that's canceled leaves no marks" {
-  tab = open_blank_tab()
-  tab.add_touch_screen()
-  tab.visit("/")
-  tab.finger_down(cell("A3"), 20.0, 20.0)
-  tab.finger_down(cell("D1"), 20.0, 20.0, finger: 2)
-  tab.finger_move(cell("B3"), 20.0, 20.0)
-  expect drawing(tab) == "p#p./.##./AA../##S#"
-  tab.cancel_touch()
-  tab.tap(cell("D2"))
-  expect drawing(tab) == "p#p./.##A/..../##S#"
-}
-
-test "the help opens and closes, and keys don't reach the game behind it" {
-  tab = open_tab("/")
-  tab.click("How to play")
-  expect tab.count(css(".rule")) == 4
-  tab.press("n")
-  tab.press("escape")
-  expect tab.count(css(".rule")) == 0 and tab.is_visible("Give me a nudge")
 }
 
 test "the page fits the window, and each button lies over its own cell" {

@@ -1,4 +1,4 @@
-import test_tabs { css, open_blank_tab, open_tab, role }
+import test_tabs { css, open_tab, role }
 import ./test_helpers/making { draw, numbers, picture, remark }
 import ./test_helpers/playing { cell, click_cells, drawing, open_level }
 import ./test_helpers/saves { progress_key }
@@ -45,21 +45,6 @@ test "a draft can be painted by keys alone" {
   expect picture(tab) == "#AP../..S../...../...../....."
   tab.press("ctrl+shift+z")
   expect tab.is_focused("A3: awning, can't be worked out")
-}
-
-test "a finger paints a street as one change, and a touch that's canceled leaves nothing" {
-  tab = open_blank_tab()
-  tab.add_touch_screen()
-  tab.visit("/?make")
-  for (from, to, is_canceled) in [("A1", "D1", false), ("A2", "A4", true)] {
-    tab.finger_down(cell(from), 20.0, 20.0)
-    tab.finger_move(cell(to), 20.0, 20.0)
-    if is_canceled { tab.cancel_touch() } else { tab.finger_up() }
-  }
-
-  expect picture(tab) == "AAAA./...../...../...../S...."
-  tab.tap("Undo")
-  expect picture(tab) == "...../...../...../...../S...."
 }
 
 test "Undo and Redo cover a change of size, and Start over, which keeps the size" {
@@ -129,39 +114,6 @@ test "a puzzle has the marks that another tab made while the draft was open" {
   click_cells(other, "A2")
   tab.back()
   expect drawing(tab) == "p#p./A##./..../##S#"
-}
-
-test "a drag that's left by Back paints nothing" {
-  tab = open_tab("/")
-  tab.click("Puzzles")
-  tab.click("Make your own")
-  tab.hover(cell("A1"))
-  tab.pointer_down()
-  tab.back()
-  tab.forward()
-  tab.pointer_up()
-  tab.hover(cell("C1"))
-  expect picture(tab) == "...../...../...../...../S...."
-}
-
-test "How to play tells of making, and its keys don't reach the draft" {
-  tab = open_tab("/?make")
-  click_cells(tab, "A1")
-  tab.click("How to play")
-  for words in [
-    "Make your own",
-    "Remix",
-    "Add a clue",
-    "Play it",
-    "Copy link",
-    "A, O, B, P and S",
-    "Another size keeps your drawing, fixed at the bottom left",
-  ] {
-    expect tab.has_text(role(:dialog), words)
-  }
-
-  for key in ["ctrl+z", "escape"] { tab.press(key) }
-  expect picture(tab) == "A..../...../...../...../S...."
 }
 
 test "random clicks, keys and reloads never break the draft" {

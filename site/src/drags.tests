@@ -1,12 +1,12 @@
 // Which cells a drag paints, in the page.
 import json
 import random
-import test_tabs { BrowserTab, css, open_tab }
+import test_tabs { BrowserTab, css, open_blank_tab, open_tab }
 import ./draft { Plot }
 import ./test_helpers/drafts { draft_from }
 import ./test_helpers/drag_model { MapPoint, cells_on, in_steps, random_path }
 import ./test_helpers/making { draw, picture, remark }
-import ./test_helpers/playing { click_cells, drawing, open_level }
+import ./test_helpers/playing { cell, click_cells, drawing, open_level }
 import ./test_helpers/saves { draft_key }
 
 with test_tabs
@@ -25,6 +25,47 @@ fn drag(tab: BrowserTab, path: [MapPoint]) {
 // The top rows of an 8 × 8 draft that's otherwise blank.
 fn blank_below(rows: Str) -> Text {
   "{rows}/" + "......../".repeat(7 - rows.split('/').list().size) + "S......."
+}
+
+test "a drag paints a street, even if it's let go off the map" {
+  tab = open_tab("/")
+  tab.point_at(cell("A3"), 20.0, 20.0)
+  tab.pointer_down()
+  tab.point_at(cell("C3"), 20.0, 20.0)
+  tab.point_at(cell("C3"), 20.0, 300.0)
+  tab.pointer_up()
+  tab.point_at(cell("D2"), 20.0, 20.0)
+  expect drawing(tab) == "p#p./.##./AAA./##S#"
+  tab.click("Undo")
+  expect drawing(tab) == "p#p./.##./..../##S#"
+}
+
+test "a second finger is ignored, and a touch that's canceled leaves no marks" {
+  tab = open_blank_tab()
+  tab.add_touch_screen()
+  tab.visit("/")
+  tab.finger_down(cell("A3"), 20.0, 20.0)
+  tab.finger_down(cell("D1"), 20.0, 20.0, finger: 2)
+  tab.finger_move(cell("B3"), 20.0, 20.0)
+  expect drawing(tab) == "p#p./.##./AA../##S#"
+  tab.cancel_touch()
+  tab.tap(cell("D2"))
+  expect drawing(tab) == "p#p./.##A/..../##S#"
+}
+
+test "a finger paints a street as one change, and a touch that's canceled leaves nothing" {
+  tab = open_blank_tab()
+  tab.add_touch_screen()
+  tab.visit("/?make")
+  for (from, to, is_canceled) in [("A1", "D1", false), ("A2", "A4", true)] {
+    tab.finger_down(cell(from), 20.0, 20.0)
+    tab.finger_move(cell(to), 20.0, 20.0)
+    if is_canceled { tab.cancel_touch() } else { tab.finger_up() }
+  }
+
+  expect picture(tab) == "AAAA./...../...../...../S...."
+  tab.tap("Undo")
+  expect picture(tab) == "...../...../...../...../S...."
 }
 
 test "a drag that goes round the map paints only where it left and came back" {

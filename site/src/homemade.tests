@@ -7,9 +7,7 @@ import ./link { link_to }
 import ./marks { blank_marks, fewest_awnings }
 import ./nudge { nudge_for }
 import ./test_helpers/drafts { draft_from, fair_link, random_draft, snake }
-import ./test_helpers/playing { click_cells, drawing, open_level }
-
-const notice = "That link doesn't name a puzzle, so here's another."
+import ./test_helpers/playing { bad_link_notice, click_cells, drawing, open_level }
 
 test "a draft's link opens just when it's fair, and then has its awnings" (seed: u32) {
   var rng = random.new(seed)
@@ -106,10 +104,11 @@ test "each homemade district has its own marks" with test_tabs {
 test "a link that's cut short, or isn't fair, gets the notice" with test_tabs {
   set_time_limit(120s)
   tab = open_level("home-ppp2-4ppp-xxpp-sppp-xxx1-x21x")
-  expect tab.texts(role(:alert)) == [notice]
+  expect tab.texts(role(:alert)) == [bad_link_notice]
   for end in 0..fair_link.size {
     tab.visit("/?play={fair_link.first_bytes(end)}")
-    expect tab.texts(role(:alert)) == [notice] and tab.texts(css("h2")) == ["Lesson 1: Not a drop"]
+    expect tab.texts(role(:alert)) == [bad_link_notice]
+      and tab.texts(css("h2")) == ["Lesson 1: Not a drop"]
   }
 }
 

@@ -1,5 +1,6 @@
 // Things that can happen between a press on the map and its release.
-import test_tabs { BrowserTab, css }
+import test_tabs { BrowserTab, css, open_tab }
+import ./test_helpers/making { picture }
 import ./test_helpers/playing { cell, click_cells, drawing, open_level }
 
 with test_tabs
@@ -17,6 +18,19 @@ test "a drag that's left by Back isn't still under way after Forward" {
   tab.click("Give me a nudge")
   expect tab.count(css(".nudge")) == 1
   expect drawing(tab) == "p#p./.##./..../##S#"
+}
+
+test "a draft's drag that's left by Back paints nothing" {
+  tab = open_tab("/")
+  tab.click("Puzzles")
+  tab.click("Make your own")
+  tab.hover(cell("A1"))
+  tab.pointer_down()
+  tab.back()
+  tab.forward()
+  tab.pointer_up()
+  tab.hover(cell("C1"))
+  expect picture(tab) == "...../...../...../...../S...."
 }
 
 type Interruption = back_and_forward | dialog | other_tab | undo | hidden

@@ -1,21 +1,17 @@
-// A save that can't be read isn't salvaged, but the player is told.
+// With no tab open, a save that can't be read isn't salvaged, but the next visit is told.
 import test_tabs { BrowserTab, css, open_tab, role, wait }
-import ./test_helpers/playing { click_cells, drawing, open_level, wait_for_map }
-import ./test_helpers/saves { cut_save, progress_key }
+import ./test_helpers/making { picture }
+import ./test_helpers/playing { click_cells, drawing, open_level, ticks, wait_for_map }
+import ./test_helpers/saves { draft_key, progress_key }
 
 with test_tabs
 
-const notice = "Your saved progress couldn't be read, so every puzzle starts afresh."
+const progress_notice = "Your saved progress couldn't be read, so every puzzle starts afresh."
+const draft_notice = "The draft that you had saved couldn't be read."
+const blank = "...../...../...../...../S...."
 const readable = `{"solved": ["lesson-2"]}`
 
-fn is_told(tab: BrowserTab) -> Bool { tab.texts(role(:alert)).has(notice) }
-
-fn ticks(tab: BrowserTab) -> List<Text> {
-  tab.click("Puzzles")
-  solved = tab.texts(css("a.solved"))
-  tab.press("escape")
-  solved
-}
+fn is_told(tab: BrowserTab) -> Bool { tab.texts(role(:alert)).has(progress_notice) }
 
 // `earlier` is what an earlier build saved. The planter has seen no save, so it can't mend one.
 fn open_with(address: Str, save: Str?, earlier: Str? = none) -> BrowserTab {
@@ -70,16 +66,6 @@ test "the player is told just when the save that counts can't be read, and then 
   expect not is_told(tab) and ticks(tab) == kept
 }
 
-test "a tab that's open when its save is damaged loses nothing, and so says nothing" {
-  tab = open_level("lesson-1")
-  click_cells(tab, "A2")
-  tab.store(:unsent, progress_key, "nonsense", is_heard: each(true, false))
-  click_cells(tab, "A3")
-  expect not is_told(tab)
-  tab.reload()
-  expect not is_told(tab) and drawing(tab) == "p#p./A##./A.../##S#"
-}
-
 test "only the visit that finds the save is told, and another tab's moves don't end its notice" {
   (first, second) = (open_with("/", "nonsense"), open_level("lesson-1"))
   click_cells(first, "A2")
@@ -102,21 +88,23 @@ test "a visit to the draft is told of lost marks, until a reload or a puzzle" {
   expect not is_told(tab) and ticks(tab).is_empty()
 }
 
-test "a second tab takes nothing from one that was open when its save was damaged" {
-  first = open_level("lesson-1")
-  click_cells(first, "A2 A3 B3 C3")
-  first.click("Next puzzle")
-  wait(1s)
-  click_cells(first, "A1 A2")
-  cut_save(first, progress_key)
-  second = open_level("lesson-3")
-  expect not is_told(second) and first.is_enabled("Undo")
-  for _ in 0..2 {
-    expect drawing(first) == "A.p#/A#.p/.#+#/..S#" and ticks(first) == ["1"] and not is_told(first)
-    first.reload()
+test "a draft that can't be read starts afresh, says so once, and costs no marks" {
+  planter = open_level("lesson-1")
+  click_cells(planter, "A2")
+  planter.store(:unsent, draft_key, each("nonsense", `{"side": 4, "plots": [], "signs": []}`))
+  planter.close()
+
+  tab = open_level("lesson-1")
+  expect tab.count(role(:alert)) == 0 and drawing(tab) == "p#p./A##./..../##S#"
+  tab.click("Puzzles")
+  tab.click("Make your own")
+  expect tab.texts(role(:alert)) == [draft_notice] and picture(tab) == blank
+  if each(true, false) {
+    tab.reload()
+  } else {
+    tab.back()
+    tab.forward()
   }
 
-  second.visit("/?play=lesson-2")
-  second.click("Start over")
-  expect drawing(first) == "..p#/.#.p/.#+#/..S#"
+  expect tab.count(role(:alert)) == 0 and picture(tab) == blank
 }

@@ -14,6 +14,22 @@ fn expect_edges_clear(tab: BrowserTab, width: Int, height: Int) {
   }
 }
 
+test "a district's signs are drawn on their own streets, and judge the marks there" {
+  tab = open_level("drizzle-1")
+  expect tab.texts(css(".initial")).join("") == "ABCDE12345"
+  expect tab.texts(css(".sign text")) == ["3", "1", "1", "3"]
+  expect tab.texts(css(".crowd text")) == ["3", "1", "2", "1", "1", "1"]
+  expect tab.attribute(css(".sign[aria-label^=First]"), "transform") == "translate(-31 50)"
+  expect tab.is_visible(role(:img, "First Street has 3 awnings. You've marked 0."))
+  click_cells(tab, "E2 E5")
+  expect tab.attribute(css(".sign[data-verdict=broken]"), "aria-label")
+    == "Eel Lane has 1 awning. You've marked 2. Broken: too many."
+  expect tab.attribute(css(".sign[data-verdict=broken]"), "transform") == "translate(450 -31)"
+  expect tab.texts(css(".standing")) == ["13 cells undecided, 1 clue broken"]
+  click_cells(tab, "E5")
+  expect tab.texts(css(".sign[data-verdict=met]")) == ["1"]
+}
+
 test "Cloudburst 2 shows A to H and 1 to 8, as well as its six signs" {
   set_time_limit(120s)
   tab = open_level("cloudburst-2")

@@ -36,34 +36,6 @@ test "solving the last puzzle that's listed brings ten more" {
     and tab.count(css("a[aria-label^=Drizzle]")) == 10
 }
 
-test "a district's signs are drawn on their own streets, and judge the marks there" {
-  tab = open_level("drizzle-1")
-  expect tab.texts(css(".initial")).join("") == "ABCDE12345"
-  expect tab.texts(css(".sign text")) == ["3", "1", "1", "3"]
-  expect tab.texts(css(".crowd text")) == ["3", "1", "2", "1", "1", "1"]
-  expect tab.attribute(css(".sign[aria-label^=First]"), "transform") == "translate(-31 50)"
-  expect tab.is_visible(role(:img, "First Street has 3 awnings. You've marked 0."))
-  click_cells(tab, "E2 E5")
-  expect tab.attribute(css(".sign[data-verdict=broken]"), "aria-label")
-    == "Eel Lane has 1 awning. You've marked 2. Broken: too many."
-  expect tab.attribute(css(".sign[data-verdict=broken]"), "transform") == "translate(450 -31)"
-  expect tab.texts(css(".standing")) == ["13 cells undecided, 1 clue broken"]
-  click_cells(tab, "E5")
-  expect tab.texts(css(".sign[data-verdict=met]")) == ["1"]
-}
-
-test "keys do nothing while a district is being made, and leaving abandons it" {
-  tab = open_level("lesson-1")
-  click_cells(tab, "A2")
-  tab.click("Puzzles")
-  tab.click("Drizzle 1")
-  expect tab.is_visible("The clouds are gathering…")
-  tab.press("ctrl+z")
-  tab.back()
-  test_tabs.wait(1s)
-  expect drawing(tab) == "p#p./A##./..../##S#"
-}
-
 test "two tabs on one level share their marks, and one's Undo can't erase the other's" {
   set_time_limit(120s)
   (first, second, elsewhere) =
@@ -78,14 +50,6 @@ test "two tabs on one level share their marks, and one's Undo can't erase the ot
   expect drawing(second) == "p#p./A##./AA../##S#"
   elsewhere.reload()
   expect drawing(elsewhere) == "A.p#/.#.p/.#+#/..S#"
-}
-
-test "a bad link says so, and damaged saves are passed over" {
-  tab = open_level("hail-3")
-  expect tab.texts(role(:alert)) == ["That link doesn't name a puzzle, so here's another."]
-  tab.store(:unsent, progress_key, each("nonsense", `{"marks": {"lesson-1": ["awning"]}}`))
-  tab.reload()
-  expect drawing(tab) == "p#p./.##./..../##S#"
 }
 
 test "the game goes on when the browser can't save" {

@@ -1,6 +1,8 @@
 // Helpers for the page's tests.
 import test_tabs { BrowserTab, becomes_true, css, open_tab }
 
+pub const bad_link_notice = "That link doesn't name a puzzle, so here's another."
+
 pub fn open_level(slug: Str) -> BrowserTab {
   tab = open_tab("/?play={slug}")
   wait_for_map(tab)
@@ -35,6 +37,14 @@ pub fn drawing(tab: BrowserTab) -> Text {
   }
 
   picture
+}
+
+// The numbers of the levels that are ticked in Puzzles.
+pub fn ticks(tab: BrowserTab) -> List<Text> {
+  tab.click("Puzzles")
+  solved = tab.texts(css("a.solved"))
+  tab.press("escape")
+  solved
 }
 
 // The shape on the badge of the clue that a selector picks.

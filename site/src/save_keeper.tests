@@ -1,7 +1,9 @@
-// A tab that's open loses nothing to a damaged save, whatever happens next.
-import test_tabs { BrowserTab, css, open_tab, role }
-import ./test_helpers/making { picture }
-import ./test_helpers/playing { cell, click_cells, drawing, open_level }
+// A tab that's open loses nothing to a damaged save, whatever happens next. lost_save.tests has the
+// damage that no tab was open to mend.
+import test_tabs { BrowserTab, css, open_tab, role, wait }
+import ./test_helpers/drafts { fair_link, fair_picture, fair_signs }
+import ./test_helpers/making { link, open_draft, picture }
+import ./test_helpers/playing { cell, click_cells, drawing, open_level, ticks }
 import ./test_helpers/saves { cut_save, draft_key, progress_key }
 
 with test_tabs
@@ -87,4 +89,69 @@ test "a press that marks nothing isn't a move that could replace a sleeping tab'
   before = tab.stored(:unsent, progress_key)
   click_cells(tab, "C1 D1")
   expect tab.stored(:unsent, progress_key) == before
+}
+
+test "a tab that's open when its marks are damaged loses nothing, and so says nothing" {
+  tab = open_level("lesson-1")
+  click_cells(tab, "A2")
+  tab.store(:unsent, progress_key, "nonsense", is_heard: each(true, false))
+  click_cells(tab, "A3")
+  expect tab.count(role(:alert)) == 0
+  tab.reload()
+  expect tab.count(role(:alert)) == 0 and drawing(tab) == "p#p./A##./A.../##S#"
+}
+
+test "a tab that's open when its draft is damaged loses nothing, and so says nothing" {
+  tab = open_tab("/?make")
+  click_cells(tab, "A1")
+  tab.store(:unsent, draft_key, "nonsense", is_heard: each(true, false))
+  click_cells(tab, "B1")
+  expect tab.count(role(:alert)) == 0
+  tab.reload()
+  expect tab.count(role(:alert)) == 0 and picture(tab) == "AA.../...../...../...../S...."
+}
+
+test "a second tab takes nothing from one that was open when its marks were damaged" {
+  first = open_level("lesson-1")
+  click_cells(first, "A2 A3 B3 C3")
+  first.click("Next puzzle")
+  wait(1s)
+  click_cells(first, "A1 A2")
+  cut_save(first, progress_key)
+  second = open_level("lesson-3")
+  expect second.count(role(:alert)) == 0 and first.is_enabled("Undo")
+  for _ in 0..2 {
+    expect drawing(first) == "A.p#/A#.p/.#+#/..S#"
+      and ticks(first) == ["1"]
+      and first.count(role(:alert)) == 0
+    first.reload()
+  }
+
+  second.visit("/?play=lesson-2")
+  second.click("Start over")
+  expect drawing(first) == "..p#/.#.p/.#+#/..S#"
+}
+
+test "a second tab takes nothing from one that was open when its draft was damaged" {
+  first = open_draft(fair_picture, fair_signs)
+  cut_save(first, draft_key)
+  second = open_tab("/?make")
+  for _ in 0..2 {
+    for tab in [first, second] {
+      expect picture(tab) == fair_picture and tab.count(role(:alert)) == 0
+      expect link(tab) == fair_link
+    }
+
+    first.reload()
+  }
+
+  second.click("Start over")
+  expect picture(first) == "..../..../..../S..."
+}
+
+test "a reload passes over a damaged save, or marks that don't fit the map" {
+  tab = open_level("hail-3")
+  tab.store(:unsent, progress_key, each("nonsense", `{"marks": {"lesson-1": ["awning"]}}`))
+  tab.reload()
+  expect drawing(tab) == "p#p./.##./..../##S#"
 }
