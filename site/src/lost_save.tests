@@ -1,7 +1,7 @@
 // With no tab open, a save that can't be read isn't salvaged, but the next visit is told.
 import test_tabs { BrowserTab, css, open_tab, role, wait }
 import ./test_helpers/making { picture }
-import ./test_helpers/playing { click_cells, drawing, open_level, ticks, wait_for_map }
+import ./test_helpers/playing { click_cells, drawing, go_to, open_level, ticks, wait_for_map }
 import ./test_helpers/saves { draft_key, progress_key }
 
 with test_tabs
@@ -107,4 +107,35 @@ test "a draft that can't be read starts afresh, says so once, and costs no marks
   }
 
   expect tab.count(role(:alert)) == 0 and picture(tab) == blank
+}
+
+// The saves under these keys are nonsense, and there are no others.
+fn open_damaged(address: Str, keys: [Str]) -> BrowserTab {
+  planter = open_tab("/?make")
+  for key in keys { planter.store(:unsent, key, "nonsense") }
+  planter.close()
+  open_tab(address)
+}
+
+test "two lost saves get a notice each, once, and their text is kept" {
+  tab = open_damaged("/?make", [progress_key, draft_key])
+  expect picture(tab) == blank and tab.texts(role(:alert)) == [progress_notice, draft_notice]
+  go_to(tab, "Lesson 1: Not a drop")
+  expect tab.count(role(:alert)) == 0
+  go_to(tab, "Make your own")
+  expect tab.count(role(:alert)) == 0
+  tab.reload()
+  expect tab.count(role(:alert)) == 0
+  for key in [progress_key, draft_key] { expect tab.stored(:unsent, "{key}.unread") == "nonsense" }
+}
+
+test "a lost draft's notice waits for a visit to the draft, through moves and reloads" {
+  tab = open_damaged("/?play=lesson-1", [draft_key])
+  click_cells(tab, "A2")
+  tab.reload()
+  expect tab.count(role(:alert)) == 0 and tab.is_visible("A2: awning")
+  tab.visit("/?make")
+  expect tab.texts(role(:alert)) == [draft_notice]
+  tab.reload()
+  expect tab.count(role(:alert)) == 0
 }

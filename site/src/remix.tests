@@ -5,7 +5,7 @@ import ./fairness { judge }
 import ./generator { Weather }
 import ./levels { Level, lessons }
 import ./test_helpers/drafts { draft_from, fair_link, fair_picture, fair_signs, fair_words }
-import ./test_helpers/making { click_signs, link, open_draft, picture, rings, signs, verdict }
+import ./test_helpers/making { click_signs, link, numbers, open_draft, picture, rings, signs, verdict }
 import ./test_helpers/playing { click_cells, open_level, wait_for_map }
 import ./test_helpers/puzzles { first_puzzle }
 import ./test_helpers/saves { draft_key, progress_key }
@@ -62,6 +62,18 @@ test "Drizzle 1 is remixed, stripped of its signs and made fair again" with test
   wait_for_map(tab)
   expect tab.texts(css(".standing")) == ["Solved"]
   expect tab.stored(:unsent, progress_key) == saved
+}
+
+test "Drizzle 859, which has just one person, is solved and remixed" with test_tabs {
+  set_time_limit(120s)
+  tab = open_level("drizzle-859")
+  expect numbers(tab) == "4" and tab.is_visible("A4: Ada, number 4, possible")
+  expect tab.count(css(".seat")) == 1
+  click_cells(tab, "B1 C1 E1 A2 B2 E2 B3 E3 A5 B5")
+  expect tab.texts(css(".tally")) == ["1 person took 5 steps, 4 of them in the rain."]
+  expect not remix_asks(tab)
+  expect picture(tab) == "#AA#A/AA..A/.A..A/P..../AA#.S" and verdict(tab) == fair_words
+  expect link(tab) == "home-xppxp-ppppp-ppppp-4pppp-ppxps-x3xx2-x41x3"
 }
 
 test "Undo brings back the draft that a remix replaced, even one from another visit"

@@ -3,18 +3,13 @@
 import test_tabs { BrowserTab, css, open_tab, role, wait }
 import ./test_helpers/drafts { fair_link, fair_picture, fair_signs }
 import ./test_helpers/making { link, open_draft, picture }
-import ./test_helpers/playing { cell, click_cells, drawing, open_level, ticks }
+import ./test_helpers/playing { cell, click_cells, drawing, go_to, open_level, ticks }
 import ./test_helpers/saves { cut_save, draft_key, progress_key }
 
 with test_tabs
 
 const lesson = "Lesson 2: The long way round"
 const draft_page = "Make your own"
-
-fn go_to(tab: BrowserTab, name: Str) {
-  tab.press_in("Puzzles", "enter")
-  tab.press_in(name, "enter")
-}
 
 // It has solved Lesson 1, marked Lesson 2 and drawn a draft, and ends on the page that's named.
 fn open_with_work(last_page: Str) -> BrowserTab {
@@ -58,6 +53,16 @@ test "no tab loses work, or says so, if one was open when the saves were damaged
   expect_work(tab)
   tab.reload()
   expect_work(tab)
+}
+
+test "an open tab puts a damaged save back as it was, and keeps the damaged text" {
+  tab = open_level("lesson-1")
+  click_cells(tab, "A2")
+  whole = tab.stored(:unsent, progress_key)
+  tab.store(:unsent, progress_key, "nonsense")
+  expect tab.is_visible("A2: awning") and tab.count(role(:alert)) == 0
+  expect tab.stored(:unsent, progress_key) == whole
+  expect tab.stored(:unsent, "{progress_key}.unread") == "nonsense"
 }
 
 test "any damage is mended, however often and however many tabs are open" {

@@ -1,11 +1,19 @@
 // What an address opens.
-import test_tabs { role, wait }
+import test_tabs { css, open_tab, role, wait }
 import ./test_helpers/playing { bad_link_notice, click_cells, drawing, open_level }
 
 with test_tabs
 
 test "a link that names no puzzle says so" {
   expect open_level("hail-3").texts(role(:alert)) == [bad_link_notice]
+}
+
+test "an address with both play and make plays, even if it names no puzzle" {
+  tab = open_tab("/?play=lesson-2&make")
+  expect tab.texts(css("h2")) == ["Lesson 2: The long way round"] and tab.count(role(:alert)) == 0
+  tab.visit("/?make&play=hail-3")
+  expect tab.texts(css("h2")) == ["Lesson 2: The long way round"]
+  expect tab.texts(role(:alert)) == [bad_link_notice]
 }
 
 test "keys do nothing while a district is being made, and leaving abandons it" {

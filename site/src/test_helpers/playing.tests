@@ -13,6 +13,12 @@ pub fn wait_for_map(tab: BrowserTab) {
   expect becomes_true(30s, () => tab.count(css(".board")) == 1)
 }
 
+// Chooses a link in Puzzles, by keys.
+pub fn go_to(tab: BrowserTab, name: Str) {
+  tab.press_in("Puzzles", "enter")
+  tab.press_in(name, "enter")
+}
+
 // The button for a cell such as "B3".
 pub fn cell(name: Str) -> Text { css("button[aria-label^='{name}:']") }
 
