@@ -14,17 +14,18 @@ import ./panel { Panel }
 import ./picker { Picker }
 import ./progress
 import ./rain { Rain }
+import ./screen
 
 // The generator and the solver are several times faster as Wasm than as JavaScript.
 const config = site.Config { base: "./", wasm: ["site/src/generator", "site/src/solver"] }
 
 view Page() {
   var keys = shortcuts.Listener()
-  live title = if game.is_making { "Make your own" } else { game.level.title() }
+  live title = if screen.is_making { "Make your own" } else { screen.level.title() }
 
   fn press(pressed: KeyEvent) {
-    offered = if game.is_making { commands.while_making } else { commands.all }
-    if (game.is_ready or game.is_making) and @keys.press(pressed, offered) is some(id) {
+    offered = if screen.is_making { commands.while_making } else { commands.all }
+    if (game.is_ready or screen.is_making) and @keys.press(pressed, offered) is some(id) {
       commands.run(id, pressed.repeat)
     }
   }
@@ -39,7 +40,7 @@ view Page() {
     <title>"{@title} · The Driest Way Home"</title>
     <Rain/>
     <Header/>
-    if game.is_link_unknown {
+    if screen.is_link_unknown {
       <p class="alert warning" role="alert">
         "That link doesn't name a puzzle, so here's another."
       </p>
@@ -49,15 +50,15 @@ view Page() {
         "Your saved progress couldn't be read, so every puzzle starts afresh."
       </LostSaveNotice>
     }
-    if game.is_making and maker.was_lost {
+    if screen.is_making and maker.was_lost {
       <LostSaveNotice>"The draft that you had saved couldn't be read."</LostSaveNotice>
     }
     <main>
-      if game.is_making {
+      if screen.is_making {
         <DraftBoard/>
         <DraftPanel/>
       } else if game.is_ready {
-        <Board key={game.level.slug()}/>
+        <Board key={screen.level.slug()}/>
         <Panel/>
       } else {
         <p class="waiting" role="status">

@@ -2,6 +2,7 @@
 import widgets/shortcuts { Command }
 import ./game
 import ./maker
+import ./screen
 
 pub type Action = undo | redo | swap_brush | nudge | close_hint
 
@@ -17,8 +18,8 @@ pub const while_making = all.filter(command => command.id is :undo | :redo)
 
 pub fn run(chosen: Action, is_repeat: Bool) {
   match chosen {
-    :undo => if game.is_making { maker.undo() } else { game.undo() }
-    :redo => if game.is_making { maker.redo() } else { game.redo() }
+    :undo => if screen.is_making { maker.undo() } else { game.undo() }
+    :redo => if screen.is_making { maker.redo() } else { game.redo() }
     // A held key would give the whole puzzle away. Stet already presses a button only once.
     :nudge => if not is_repeat { game.nudge_further() }
     :close_hint => game.close_hint()

@@ -1,5 +1,4 @@
 // The game that's being played. Other files can read it, and change it only by the functions here.
-import router
 import worker
 import ./clues { Outlook }
 import ./dash { line_up }
@@ -9,20 +8,14 @@ import ./marks { Mark }
 import ./nudge { Nudge, nudge_for }
 import ./progress
 import ./round { Brush, Round }
+import ./screen
 
 pub type Hint = range(cell: Int) | nudge(nudge: Nudge, is_explained: Bool)
-
-// An address that names no level carries on from the last visit.
-var resumed_level = progress.last_played()
-live linked_level = Level.from_slug(router.query("play") else "")
-pub live level = @linked_level else @resumed_level
-pub live is_link_unknown = router.query("play") is not none and @linked_level is none
-pub live is_making = router.query("make") is not none and router.query("play") is none
 
 // While a district is being generated or the draft is open, `current` is still the round before,
 // and the page hides it.
 var loaded_level: Level? = none
-pub live is_ready = not @is_making and @loaded_level == @level
+pub live is_ready = not screen.is_making and @loaded_level == screen.level
 
 pub var current = Round(Level.lesson(1).puzzle())
 pub var brush = Brush.awning
@@ -33,7 +26,7 @@ pub live is_solved = @current.is_solved()
 pub live outlook = Outlook(@district, @shown_marks)
 pub live runners = if @is_solved { line_up(@current.puzzle) } else { [] }
 
-live saved_marks = progress.marks_for(@level)
+live saved_marks = progress.marks_for(screen.level)
 
 // Once the map is solved, whatever was left undecided is known to be open.
 live shown_marks =
@@ -45,26 +38,25 @@ tested claim if @hint is some(:nudge(shown, _)) {
 }
 
 // The notice of a lost save stays until the player changes level, or opens or leaves the draft.
-live shown_level: Level? = if @is_making { none } else { @level }
-var latest_level = @shown_level
+var latest_screen = screen.shown
 
 task dismiss_loss {
-  restart on @shown_level
+  restart on screen.shown
 
-  if @shown_level != @latest_level { progress.dismiss_loss() }
-  @latest_level = @shown_level
+  if screen.shown != @latest_screen { progress.dismiss_loss() }
+  @latest_screen = screen.shown
 }
 
 task load_level {
-  restart on @shown_level
+  restart on screen.shown
 
   dash_clock.skip_to_end()
 
   // The map has gone, so nothing will hear a drag's pointer let go.
   @current.cancel_stroke()
-  wanted = @shown_level else {
+  :puzzle(wanted) = screen.shown else {
     // This replaces a save that can't be read, so that the next visit isn't told of it again.
-    if progress.was_lost { progress.note_visit(@level) }
+    if progress.was_lost { progress.note_visit(screen.level) }
     @loaded_level = none
     return
   }
@@ -148,7 +140,7 @@ fn play(move: fn(edit Round)) {
   was_solved = @is_solved
   close_nudge()
   move(edit @current)
-  if not @current.is_painting() { progress.save(@level, @current.marks, @is_solved) }
+  if not @current.is_painting() { progress.save(screen.level, @current.marks, @is_solved) }
   if @is_solved and not was_solved {
     close_hint()
     if not Window.matches_media("(prefers-reduced-motion: reduce)") { play_dash() }

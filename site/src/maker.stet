@@ -6,10 +6,10 @@ import worker
 import ./draft { Clue, Draft, DraftSide, Plot, train_seats }
 import ./easel { Easel }
 import ./fairness { Fairness, Judgment, best_clue, judge, plain_fault }
-import ./game
 import ./link { link_to }
 import ./names { cell_name, street_name }
 import ./save_keeper { save_keeper }
+import ./screen
 
 const save_key = "driest-way-home-draft"
 
@@ -57,7 +57,7 @@ var origin = window.origin
 pub live address = @link.map(it => "{@origin}{router.url.cut('?').0}?play={it}")
 
 task judge_in_worker {
-  run while game.is_making and @fairness is none
+  run while screen.is_making and @fairness is none
   restart on @draft
 
   drawn = @draft
@@ -68,18 +68,18 @@ task judge_in_worker {
 var is_open = false
 
 task open_or_leave {
-  restart on game.is_making
+  restart on screen.is_making
 
-  if game.is_making and @was_lost { @kept.replace_unreadable() }
+  if screen.is_making and @was_lost { @kept.replace_unreadable() }
 
-  if @is_open and not game.is_making {
+  if @is_open and not screen.is_making {
     @was_lost = false
 
     // The map has gone, so nothing will hear a drag's pointer let go.
     cancel_stroke()
   }
 
-  @is_open = game.is_making
+  @is_open = screen.is_making
 }
 
 task follow_other_tabs {

@@ -5,13 +5,14 @@ import ./levels { lessons }
 import ./marks { count_undecided }
 import ./nudge_card { NudgeButton, NudgeCard }
 import ./range_card { RangeCard }
+import ./screen
 import ./solved_card { SolvedCard }
 import ./toolbar { Toolbar }
 
 pub view Panel() {
   <SidePanel>
     <hgroup>
-      <h2>{game.level.title()}</h2>
+      <h2>{screen.level.title()}</h2>
       <p class="standing" role="status">{standing()}</p>
     </hgroup>
     <Toolbar/>
@@ -55,7 +56,7 @@ view Advice() {
       <strong>"Find the hidden awnings. "</strong>
       "Each number is the fewest open cells that its owner must enter to reach the station. Cells with an awning cost nothing."
     </p>
-    if game.level is :lesson(number) {
+    if screen.level is :lesson(number) {
       <p class="lesson">{lessons[number - 1].advice}</p>
     } else {
       <p>"A sign counts the awnings in its row or column."</p>

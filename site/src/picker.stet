@@ -1,16 +1,21 @@
 // The list of levels. Each is a link, so it can be shared or opened in another tab.
 import icons { Icon }
-import ./game
 import ./generator { Weather }
 import ./levels { Level, lessons }
 import ./modal { Modal }
 import ./progress
+import ./screen
 
 const per_row = 10
 
 pub view Picker(on.close) {
   <Modal title="Puzzles" on.close={on.close()}>
-    <a class="make" href="?make" aria-current={if game.is_making { "page" }} on.click={on.close()}>
+    <a
+      class="make"
+      href="?make"
+      aria-current={if screen.is_making { "page" }}
+      on.click={on.close()}
+    >
       <Icon name={icons.paintbrush}/>"Make your own"
     </a>
     <section>
@@ -52,7 +57,7 @@ view LevelLink(level: Level, number: Int, on.pick) {
     href="?play={level.slug()}"
     class.solved={@is_solved}
     aria-label={if @is_solved { "{level.title()}, solved" } else { level.title() }}
-    aria-current={if level == game.level and not game.is_making { "page" }}
+    aria-current={if screen.shown == :puzzle(level) { "page" }}
     on.click={on.pick()}
   >
     {number}

@@ -1,9 +1,10 @@
 // The rain behind the page. It's heavier in harder weather, and clears once everyone is aboard.
 import ./dash_clock
 import ./game
+import ./screen
 
 pub view Rain() {
-  live weather = match game.level {
+  live weather = match screen.level {
     :lesson(_) | :homemade(_) => "drizzle"
     :district(it, _) => it.name
   }

@@ -5,7 +5,9 @@ import ./fairness { judge }
 import ./generator { Weather }
 import ./levels { Level, lessons }
 import ./test_helpers/drafts { draft_from, fair_link, fair_picture, fair_signs, fair_words }
-import ./test_helpers/making { click_signs, link, numbers, open_draft, picture, rings, signs, verdict }
+import ./test_helpers/making {
+  click_signs, link, numbers, open_draft, picture, rings, signs, verdict,
+}
 import ./test_helpers/playing { click_cells, open_level, wait_for_map }
 import ./test_helpers/puzzles { first_puzzle }
 import ./test_helpers/saves { draft_key, progress_key }

@@ -3,20 +3,21 @@ import ./draft { Draft }
 import ./game
 import ./maker
 import ./modal { Modal }
+import ./screen
 
 pub view SolvedCard() {
   <section class="card stack solved">
     <h3>"Everyone makes the train!"</h3>
     <div class="tally">{tally()}</div>
     <div class="row">
-      if game.level.next() is some(next) {
+      if screen.level.next() is some(next) {
         <a class="button primary" href="?play={next.slug()}">
           "Next puzzle"<Icon name={icons.arrow_right}/>
         </a>
       }
       <button on.click={game.play_dash()}><Icon name={icons.footprints}/>"Run again"</button>
       if Draft.of(game.district, game.current.puzzle.answer) is some(draft) {
-        <Remix key={game.level.slug()} solved={draft}/>
+        <Remix key={screen.level.slug()} solved={draft}/>
       }
     </div>
   </section>
