@@ -9,10 +9,9 @@ import ./draft_board { DraftBoard }
 import ./draft_panel { DraftPanel }
 import ./game
 import ./help { Help }
-import ./maker
+import ./lost_save { LostSaves }
 import ./panel { Panel }
 import ./picker { Picker }
-import ./progress
 import ./rain { Rain }
 import ./screen
 
@@ -22,10 +21,11 @@ const config = site.Config { base: "./", wasm: ["site/src/generator", "site/src/
 view Page() {
   var keys = shortcuts.Listener()
   live title = if screen.is_making { "Make your own" } else { screen.level.title() }
+  live is_screen_ready = screen.is_making or game.is_ready
 
   fn press(pressed: KeyEvent) {
     offered = if screen.is_making { commands.while_making } else { commands.all }
-    if (game.is_ready or screen.is_making) and @keys.press(pressed, offered) is some(id) {
+    if @is_screen_ready and @keys.press(pressed, offered) is some(id) {
       commands.run(id, pressed.repeat)
     }
   }
@@ -45,14 +45,7 @@ view Page() {
         "That link doesn't name a puzzle, so here's another."
       </p>
     }
-    if progress.was_lost {
-      <LostSaveNotice>
-        "Your saved progress couldn't be read, so every puzzle starts afresh."
-      </LostSaveNotice>
-    }
-    if screen.is_making and maker.was_lost {
-      <LostSaveNotice>"The draft that you had saved couldn't be read."</LostSaveNotice>
-    }
+    <LostSaves is_screen_ready={@is_screen_ready}/>
     <main>
       if screen.is_making {
         <DraftBoard/>
@@ -68,18 +61,6 @@ view Page() {
     </main>
     <tooltips.Tooltips popup_class="click-through"/>
   </div>
-}
-
-view LostSaveNotice(children: view()) {
-  // A screen reader may pass over an alert that comes with the page, so it's soon drawn again.
-  var has_settled = false
-
-  task settle {
-    await sleep(1s)
-    @has_settled = true
-  }
-
-  <p class="alert warning" role="alert" key={@has_settled}>children()</p>
 }
 
 view Header() {

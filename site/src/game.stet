@@ -37,16 +37,6 @@ tested claim if @hint is some(:nudge(shown, _)) {
   nudge_for(@current.puzzle, @current.marks) == shown
 }
 
-// The notice of a lost save stays until the player changes level, or opens or leaves the draft.
-var latest_screen = screen.shown
-
-task dismiss_loss {
-  restart on screen.shown
-
-  if screen.shown != @latest_screen { progress.dismiss_loss() }
-  @latest_screen = screen.shown
-}
-
 task load_level {
   restart on screen.shown
 
@@ -55,8 +45,6 @@ task load_level {
   // The map has gone, so nothing will hear a drag's pointer let go.
   @current.cancel_stroke()
   :puzzle(wanted) = screen.shown else {
-    // This replaces a save that can't be read, so that the next visit isn't told of it again.
-    if progress.was_lost { progress.note_visit(screen.level) }
     @loaded_level = none
     return
   }

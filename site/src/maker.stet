@@ -1,32 +1,16 @@
 // The draft that's being made. Other files can read it, and change it only by the functions here.
 import browser { window }
 import router
-import storage
 import worker
 import ./draft { Clue, Draft, DraftSide, Plot, train_seats }
 import ./easel { Easel }
 import ./fairness { Fairness, Judgment, best_clue, judge, plain_fault }
 import ./link { link_to }
 import ./names { cell_name, street_name }
-import ./save_keeper { save_keeper }
+import ./saved_draft
 import ./screen
 
-const save_key = "driest-way-home-draft"
-
-// It's kept apart from the marks, so that neither damage nor a race between tabs can cost both.
-live saved = storage.slot<Draft?>(save_key, none, area: :unsent)
-live kept = save_keeper(save_key, @saved, restored, on.mended: @was_lost = false)
-live saved_draft = @kept.value else Draft()
-
-// Start over saves a blank draft. Only a visit that starts afresh after damage saves none.
-fn restored(found: Draft?, known: Draft?) -> Draft? {
-  if found is none { known } else { found }
-}
-
-// Whether to tell the maker that their draft couldn't be read.
-pub var was_lost = @saved.is_unreadable
-
-pub var easel = Easel(@saved_draft)
+pub var easel = Easel(saved_draft.latest)
 pub var brush = Plot.awning
 
 // What the page has to say about the latest press. It lasts until the next. Presses are counted, so
@@ -65,32 +49,22 @@ task judge_in_worker {
   @judgment = from_worker else Judgment(drawn)
 }
 
-var is_open = false
+// The map has gone, so nothing will hear a drag's pointer let go.
+task cancel_stroke_on_leaving {
+  run while not screen.is_making
 
-task open_or_leave {
-  restart on screen.is_making
-
-  if screen.is_making and @was_lost { @kept.replace_unreadable() }
-
-  if @is_open and not screen.is_making {
-    @was_lost = false
-
-    // The map has gone, so nothing will hear a drag's pointer let go.
-    cancel_stroke()
-  }
-
-  @is_open = screen.is_making
+  cancel_stroke()
 }
 
 task follow_other_tabs {
-  restart on @saved_draft
+  restart on saved_draft.latest
 
   adopt_saved()
 }
 
 // Another tab's draft replaces this one, along with its history, so that Undo can't erase its work.
 fn adopt_saved() {
-  latest = @saved_draft
+  latest = saved_draft.latest
   if latest != @draft { change(it => it = Easel(latest)) }
 }
 
@@ -109,7 +83,7 @@ fn refuse_person() { @remark = "The train seats {train_seats}." }
 
 pub fn release() {
   @easel.end_stroke()
-  save()
+  saved_draft.save(@draft)
 }
 
 pub fn cancel_stroke() { change(it => it.cancel_stroke()) }
@@ -126,7 +100,7 @@ pub fn start_over() { change(it => it.start_over()) }
 // Returns false, and leaves the draft alone, if a drawing would be lost without its maker's say.
 pub fn remix(solved: Draft, is_agreed: Bool) -> Bool {
   // Another tab may have drawn something that this one hasn't heard of yet.
-  @saved.read_again()
+  saved_draft.read_again()
   adopt_saved()
   if not (is_agreed or @easel.is_blank() or @draft == solved) { return false }
 
@@ -169,7 +143,7 @@ pub action add_clue() {
 
   @easel.swap_in(drawn.with_clue(clue))
   (@judgment, @remark) = (judged, "Added {describe(clue)}.")
-  save()
+  saved_draft.save(@draft)
 }
 
 // The new draft is judged too, so that the button stays on, and keeps the focus, for another press.
@@ -197,9 +171,5 @@ fn move_on() {
 fn change(make_change: fn(edit Easel)) {
   move_on()
   make_change(edit @easel)
-  save()
-}
-
-fn save() {
-  if @draft != @saved_draft { @saved.set(@draft) }
+  saved_draft.save(@draft)
 }

@@ -11,7 +11,7 @@ data Progress {
   solved: List<Text> = [],
 }
 
-Progress is Json
+pub Progress is Json
 
 // No move takes a level or a tick out of a save, not even Start over, so one that's gone was lost.
 fn restored(found: Progress, known: Progress) -> Progress {
@@ -32,33 +32,25 @@ const save_key = "driest-way-home"
 var is_local_replaced = Storage.get(:unsent, save_key) is not none
 live saved_locally = storage.slot(save_key, Progress {})
 live carried_over = if @is_local_replaced { Progress {} } else { @saved_locally.value }
-live saved = storage.slot(save_key, @carried_over, area: :unsent)
-live kept = save_keeper(save_key, @saved, restored, on.mended: dismiss_loss())
+live is_local_lost = not @is_local_replaced and @saved_locally.is_unreadable
 
-// Whether to tell the player that their save couldn't be read. It's a var, since the visit soon
-// writes one that can be.
-pub var was_lost = if @is_local_replaced {
-  @saved.is_unreadable
-} else {
-  @saved_locally.is_unreadable
-}
+live slot = storage.slot(save_key, @carried_over, area: :unsent)
+pub live keeper = save_keeper(save_key, @slot, restored, is_default_lost: @is_local_lost)
 
-pub fn dismiss_loss() { @was_lost = false }
+pub fn last_played() -> Level { Level.from_slug(@keeper.value.last_played) else :lesson(1) }
 
-pub fn last_played() -> Level { Level.from_slug(@kept.value.last_played) else :lesson(1) }
-
-pub fn marks_for(level: Level) -> List<Mark> { @kept.value.marks.get(level.slug()) else [] }
+pub fn marks_for(level: Level) -> List<Mark> { @keeper.value.marks.get(level.slug()) else [] }
 
 // This stays true if the level is started over.
-pub fn has_solved(level: Level) -> Bool { @kept.value.solved.has(level.slug()) }
+pub fn has_solved(level: Level) -> Bool { @keeper.value.solved.has(level.slug()) }
 
-pub fn note_visit(level: Level) { @saved.change(it => it.last_played = level.slug()) }
+pub fn note_visit(level: Level) { @keeper.change(it => it.last_played = level.slug()) }
 
 pub fn save(level: Level, marks: [Mark], is_solved: Bool) {
   // After a fresh start, a map that nobody has marked mustn't replace a sleeping tab's marks.
   if marks_for(level).is_empty() and marks.all(mark => mark == :undecided) { return }
 
-  @saved.change(it => {
+  @keeper.change(it => {
     it.marks[level.slug()] = marks
     if is_solved and not it.solved.has(level.slug()) { it.solved.push(level.slug()) }
   })
