@@ -169,7 +169,7 @@ A homemade link is solved in the same way, and gets the notice if that fails. Ea
 | What a drag does to a draft, and Undo and Redo of every change to it. | src/easel.tests |
 | Where a station that's cut off goes. What the page shows after a change of size, and that one Undo takes it back. | src/draft.tests, src/resizing.tests |
 | Making by mouse, touch and keys, on a small phone too, and that it changes no marks. | src/draft_board.tests, src/sign_places.tests |
-| The numbers, rings, verdict and link on the screen are the present draft's, and no verdict slides the map. | src/verdict.tests, src/add_clue.tests, src/sharing.tests |
+| The numbers, rings, verdict and link on the screen are the present draft's, and no verdict slides the map. | src/judging.tests, src/clue_search.tests, src/sharing.tests |
 | The draft is kept through reloads, two tabs at once and damage. | src/saved_draft.tests |
 | Remix gives a fair draft of the same district. A generated district with over 26 people would have no Remix, but none has been seen. | src/remix.tests, src/generator.tests |
 | Remix asks just when there's a drawing to lose, and keeps it unless Replace it is pressed. | src/remix.tests |

@@ -3,6 +3,7 @@ import ./cell_buttons { CellButton, CellButtons }
 import ./draft { Plot }
 import ./frame { Frame }
 import ./geometry { move_to }
+import ./judging
 import ./maker
 import ./map { Stations, Tiles }
 import ./marks { Mark }
@@ -24,7 +25,7 @@ pub view DraftBoard() {
     <SignPlaces/>
     <Tiles district={maker.plan} marks={@marks}/>
     <Stations district={maker.plan}/>
-    for cell in maker.rings {
+    for cell in judging.ringed_cells {
       <g class="unclear" data-cell={cell} transform={move_to(maker.plan, cell)}>
         <circle class="casing" r="36"/>
         <circle class="ring" r="36"/>
@@ -76,7 +77,7 @@ fn button_for(cell: Int) -> CellButton {
 
 fn describe(cell: Int) -> Text {
   plot = maker.draft.plots[cell]
-  if maker.rings.has(cell) { return "{plot.name}, can't be worked out" }
+  if judging.ringed_cells.has(cell) { return "{plot.name}, can't be worked out" }
   if plot != :person { return plot.name }
 
   name = person_name(maker.plan, cell)

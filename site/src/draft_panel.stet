@@ -1,10 +1,14 @@
 // What's beside the draft: its verdict, the tools and its link.
 import icons { Icon }
+import ./clue_search
 import ./draft { Plot }
+import ./judging
 import ./maker
 import ./panel { SidePanel }
 import ./person { Person }
+import ./remarks
 import ./scenery { Awning, Building, Cobbles, Puddle, Station }
+import ./sharing
 import ./toolbar { BrushButton, HistoryButtons }
 
 pub view DraftPanel() {
@@ -19,7 +23,7 @@ pub view DraftPanel() {
       <PlotBrush plot={:station} label="Station"><Station/></PlotBrush>
     </div>
     <div class="row">
-      <button disabled={maker.rings.is_empty()} on.click={maker.add_clue()}>
+      <button disabled={judging.ringed_cells.is_empty()} on.click={clue_search.add_best_clue()}>
         <Icon name={icons.lightbulb}/>"Add a clue"
       </button>
       <HistoryButtons
@@ -48,20 +52,24 @@ pub view DraftPanel() {
 
 // This and the next keep one height whatever they say, so that no verdict slides the map.
 view Verdict() {
-  <div class="report" class.fair={maker.link is not none} class.pending={maker.fairness is none}>
-    match maker.fairness {
+  <div
+    class="report"
+    class.fair={sharing.slug is not none}
+    class.pending={judging.fairness is none}
+  >
+    match judging.fairness {
       none => <span class="spinner"></span>
       some(:fair) => <Icon name={icons.circle_check}/>
       some(:unclear(_)) => <Icon class="ringed" name={icons.circle}/>
       else => <Icon name={icons.pencil}/>
     }
     <div>
-      <p class="verdict" role="status">{maker.fairness?.words(maker.draft) else "Checking…"}</p>
+      <p class="verdict" role="status">{judging.fairness?.words(maker.draft) else "Checking…"}</p>
       <p class="remark" role="status">
-        if maker.add_clue.running {
+        if clue_search.add_best_clue.running {
           "Looking for a clue…"
         } else {
-          <span key={maker.presses}>{maker.remark}</span>
+          <span key={remarks.count}>{remarks.latest}</span>
         }
       </p>
     </div>
@@ -70,13 +78,13 @@ view Verdict() {
 
 view Sharing() {
   <div class="sharing">
-    <button class="primary" disabled={maker.link is none} on.click={maker.play()}>
+    <button class="primary" disabled={sharing.slug is none} on.click={sharing.play()}>
       <Icon name={icons.play}/>"Play it"
     </button>
-    <button disabled={maker.link is none} on.click={maker.copy_link()}>
+    <button disabled={sharing.slug is none} on.click={sharing.copy_link()}>
       <Icon name={icons.link}/>"Copy link"
     </button>
-    if maker.address is some(address) {
+    if sharing.address is some(address) {
       <input class="address" readonly aria-label="Link" value={address}/>
     } else {
       <p class="address">"A fair district gets a link to share."</p>
