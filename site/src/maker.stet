@@ -1,5 +1,4 @@
 // The draft that's being made. Other files can read it, and change it only by the functions here.
-import router
 import ./draft { Clue, Draft, DraftSide, Plot, train_seats }
 import ./easel { Easel }
 import ./remarks
@@ -66,17 +65,16 @@ pub fn resize(side: DraftSide) {
 
 pub fn start_over() { make_move(it => it.start_over()) }
 
-// Returns false, and leaves the draft alone, if a drawing would be lost without its maker's say.
-pub fn remix(solved: Draft, is_agreed: Bool) -> Bool {
-  // Another tab may have drawn something that this one hasn't heard of yet.
+// Another tab may have drawn something that this one hasn't heard of yet.
+pub fn catch_up() {
   saved_draft.read_again()
   adopt_saved()
-  if not (is_agreed or @easel.is_blank() or @draft == solved) { return false }
-
-  make_move(it => it.swap_in(solved))
-  router.push("?make")
-  true
 }
+
+// Whether a drawing would be lost if `other` took the draft's place.
+pub fn has_drawing_to_lose(other: Draft) -> Bool { not @easel.is_blank() and @draft != other }
+
+pub fn swap_in(other: Draft) { make_move(it => it.swap_in(other)) }
 
 pub fn undo() { make_move(it => it.undo()) }
 

@@ -1,4 +1,5 @@
 import icons { Icon }
+import router
 import ./draft { Draft }
 import ./game
 import ./maker
@@ -26,15 +27,30 @@ pub view SolvedCard() {
 view Remix(solved: Draft) {
   var is_asking = false
 
-  fn remix(is_agreed: Bool) { @is_asking = not maker.remix(solved, is_agreed) }
+  fn ask_or_remix() {
+    maker.catch_up()
+    if maker.has_drawing_to_lose(solved) { @is_asking = true } else { remix() }
+  }
 
-  <button on.click={remix(is_agreed: false)}><Icon name={icons.paintbrush}/>"Remix"</button>
+  // Undo has to bring back whatever was drawn while the question was open.
+  fn agree() {
+    @is_asking = false
+    maker.catch_up()
+    remix()
+  }
+
+  fn remix() {
+    maker.swap_in(solved)
+    router.push("?make")
+  }
+
+  <button on.click={ask_or_remix()}><Icon name={icons.paintbrush}/>"Remix"</button>
   if @is_asking {
     <Modal title="Replace your draft?" on.close={@is_asking = false}>
       <p>"There's only one draft. Undo can bring yours back, but not after a reload."</p>
       <div class="row">
         <button autofocus on.click={@is_asking = false}>"Keep it"</button>
-        <button class="primary" on.click={remix(is_agreed: true)}>"Replace it"</button>
+        <button class="primary" on.click={agree()}>"Replace it"</button>
       </div>
     </Modal>
   }
