@@ -4,7 +4,7 @@ import widgets/shortcuts
 import widgets/tooltips
 import ./board { Board }
 import ./commands
-import ./double_press
+import ./double_press { GuardedPage }
 import ./draft_board { DraftBoard }
 import ./draft_panel { DraftPanel }
 import ./game
@@ -30,13 +30,7 @@ view Page() {
     }
   }
 
-  <div
-    class="page dark"
-    on.mount={double_press.drop_stray_clicks()}
-    on.pointerdown={double_press.note_press(event)}
-    on.pointerup={double_press.note_release(event)}
-    on.keydown={press(event)}
-  >
+  <GuardedPage class="page dark" on.keydown={press(event)}>
     <title>"{@title} · The Driest Way Home"</title>
     <Rain/>
     <Header/>
@@ -60,7 +54,7 @@ view Page() {
       }
     </main>
     <tooltips.Tooltips popup_class="click-through"/>
-  </div>
+  </GuardedPage>
 }
 
 view Header() {

@@ -1,8 +1,12 @@
 // The first half of a double click or tap can uncover the map or open a dialog, and the second half
 // would then press something that hasn't been seen. Stet drops such a click if the browser calls it
 // a double one, but the map paints as the pointer goes down, before the browser says.
+//
+// The two views here hear every press, and drop the click that ends a stray one. Anything that acts
+// sooner than a click, as only the map does, asks `is_stray`.
 import browser { Element, window }
 import router
+import widgets/dialog { Dialog }
 
 // The second half comes within this many milliseconds of the first's release.
 const longest_gap = 500.0
@@ -14,12 +18,36 @@ const finger_drift = 30.0
 // A new address brings new buttons.
 type Surface = map | dialog | page(address: Text)
 
-// `time` is when it was let go, or until then when it began.
-data Press { surface: Surface, pointer: PointerEvent, time: F64 }
+// Any press may turn out to be one. `time` is when it was let go, or until then when it began.
+data FirstHalf { surface: Surface, pointer: PointerEvent, time: F64 }
 
 // The latest press that counted, and whether a stray one is under way.
-var counted: Press? = none
+var counted: FirstHalf? = none
 var has_strayed = false
+
+// The page's outermost element.
+pub view GuardedPage(children: view(), ...div) {
+  <div
+    on.mount={window.on_click(click => drop_if_stray(click), capture: true)}
+    on.pointerdown={note_press(event)}
+    on.pointerup={note_release(event)}
+    ...
+  >
+    children()
+  </div>
+}
+
+// A dialog needs its own guard, since its presses don't bubble up to the page.
+pub view GuardedDialog(on.close, children: view(), ...Dialog) {
+  <Dialog
+    on.close={on.close()}
+    on.pointerdown={note_press(event)}
+    on.pointerup={note_release(event)}
+    ...
+  >
+    children()
+  </Dialog>
+}
 
 // Whether this press ends a double one that began off the map, and lands on another surface.
 pub fn is_stray(pointer: PointerEvent) -> Bool {
@@ -31,20 +59,14 @@ pub fn is_stray(pointer: PointerEvent) -> Bool {
     and distance(first.pointer, pointer) <= drift
 }
 
-// This and the next have to hear every press. Those in a dialog don't bubble up to the page.
-pub fn note_press(pointer: PointerEvent) {
+fn note_press(pointer: PointerEvent) {
   @has_strayed = is_stray(pointer)
   if @has_strayed { return }
-  @counted = Press { surface: surface_under(pointer), pointer, time: pointer.time_stamp }
+  @counted = FirstHalf { surface: surface_under(pointer), pointer, time: pointer.time_stamp }
 }
 
-pub fn note_release(pointer: PointerEvent) {
-  if not @has_strayed and edit @counted is some(press) { press.time = pointer.time_stamp }
-}
-
-// No control hears the click that ends a stray press.
-pub fn drop_stray_clicks() {
-  window.on_click(click => drop_if_stray(click), capture: true)
+fn note_release(pointer: PointerEvent) {
+  if not @has_strayed and edit @counted is some(first) { first.time = pointer.time_stamp }
 }
 
 fn drop_if_stray(click: browser.PointerEvent) {

@@ -1,16 +1,9 @@
 import icons { Icon }
-import widgets/dialog
-import ./double_press
+import ./double_press { GuardedDialog }
 
 // A dialog with a title and a button to close it.
 pub view Modal(title: Str, children: view(), on.close) {
-  <dialog.Dialog
-    class="modal"
-    aria-label={title}
-    on.close={on.close()}
-    on.pointerdown={double_press.note_press(event)}
-    on.pointerup={double_press.note_release(event)}
-  >
+  <GuardedDialog class="modal" aria-label={title} on.close={on.close()}>
     <div class="stack">
       <div class="row">
         <h2>{title}</h2>
@@ -20,5 +13,5 @@ pub view Modal(title: Str, children: view(), on.close) {
       </div>
       children()
     </div>
-  </dialog.Dialog>
+  </GuardedDialog>
 }
