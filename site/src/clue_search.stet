@@ -1,7 +1,7 @@
 // Add a clue, which looks for the clue that helps the draft most.
 import worker
 import ./draft { Clue, Draft }
-import ./fairness { Judgment, best_clue }
+import ./fairness { JudgedDraft, best_clue }
 import ./judging
 import ./maker
 import ./names { cell_name, street_name }
@@ -34,9 +34,9 @@ task abandon_at_next_move {
 }
 
 // The new draft is judged too, so that the button stays on, and keeps the focus, for another press.
-fn search(drawn: Draft) -> (Clue?, Judgment?) {
+fn search(drawn: Draft) -> (Clue?, JudgedDraft?) {
   clue = best_clue(drawn)
-  (clue, clue.map(it => Judgment(drawn.with_clue(it))))
+  (clue, clue.map(it => JudgedDraft(drawn.with_clue(it))))
 }
 
 fn describe(clue: Clue) -> Text {

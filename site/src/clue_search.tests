@@ -1,6 +1,8 @@
 import test_tabs { BrowserTab, open_tab, wait }
 import ./test_helpers/drafts { fair_words }
-import ./test_helpers/making { draw, numbers, open_draft, picture, remark, rings, signs, verdict }
+import ./test_helpers/making {
+  draw, fairness_of, numbers, open_draft, picture, remark, rings, signs,
+}
 import ./test_helpers/playing { cell, click_cells }
 
 with test_tabs
@@ -14,13 +16,13 @@ test "a person makes a draft fair, and after another awning so does a sign" {
   tab.click("Add a clue")
   expect picture(tab) == "P#P./A##./AAA./##S#"
     and numbers(tab) == "0 3"
-    and verdict(tab) == fair_words
+    and fairness_of(tab) == fair_words
   expect remark(tab) == "Added a person on C1." and tab.is_disabled("Add a clue")
 
   click_cells(tab, "D2")
   expect numbers(tab) == "0 2" and rings(tab) == "D1 D2 D3" and remark(tab) == ""
   tab.click("Add a clue")
-  expect signs(tab) == "2=2" and verdict(tab) == fair_words
+  expect signs(tab) == "2=2" and fairness_of(tab) == fair_words
   expect remark(tab) == "Added a sign on Second Street."
   tab.click("Undo")
   expect signs(tab) == "" and rings(tab) == "D1 D2 D3"
@@ -28,10 +30,10 @@ test "a person makes a draft fair, and after another awning so does a sign" {
 
 test "a clue makes a draft fair that took a guess, and is saved" {
   tab = open_draft(".AAP/P..A/##.A/SA..", "4 B C")
-  expect numbers(tab) == "2 4" and verdict(tab) == "11 cells can't be worked out."
+  expect numbers(tab) == "2 4" and fairness_of(tab) == "11 cells can't be worked out."
   tab.click("Add a clue")
   tab.reload()
-  expect tab.is_visible("B2: Cleo, number 3") and verdict(tab) == fair_words
+  expect tab.is_visible("B2: Cleo, number 3") and fairness_of(tab) == fair_words
 }
 
 test "if no one clue helps, Add a clue says so and changes nothing" {
@@ -48,7 +50,7 @@ const large = "P#.####/A##.###/A###.##/A######/A######/A######/S######"
 
 fn open_large() -> BrowserTab {
   tab = open_draft(large, "2")
-  expect verdict(tab) == "2 cells can't be worked out." and rings(tab) == "C1 E3"
+  expect fairness_of(tab) == "2 cells can't be worked out." and rings(tab) == "C1 E3"
   tab
 }
 
@@ -59,7 +61,7 @@ test "quick presses on a large draft each add a clue, until it's fair" {
   expect tab.is_visible("Looking for a clue…")
   for _ in 0..3 { tab.press("enter") }
   expect remark(tab) == "Added a sign on Third Street."
-  expect signs(tab) == "1=0 2=1 3=1" and verdict(tab) == fair_words
+  expect signs(tab) == "1=0 2=1 3=1" and fairness_of(tab) == fair_words
 }
 
 test "a clue isn't added to a draft that has changed since it was asked for" {

@@ -1,4 +1,4 @@
-// What's beside the draft: its verdict, the tools and its link.
+// What's beside the draft: its fairness, the tools and its link.
 import icons { Icon }
 import ./clue_search
 import ./draft { Plot }
@@ -14,7 +14,7 @@ import ./toolbar { BrushButton, HistoryButtons }
 pub view DraftPanel() {
   <SidePanel>
     <h2>"Make your own"</h2>
-    <Verdict/>
+    <FairnessReport/>
     <div class="brushes" role="group" aria-label="Brush">
       <PlotBrush plot={:awning} label="Awning"><Awning/></PlotBrush>
       <PlotBrush plot={:open} label="Open"><Puddle/></PlotBrush>
@@ -50,8 +50,8 @@ pub view DraftPanel() {
   </SidePanel>
 }
 
-// This and the next keep one height whatever they say, so that no verdict slides the map.
-view Verdict() {
+// This and the next keep one height whatever they say, so that they never slide the map.
+view FairnessReport() {
   <div
     class="report"
     class.fair={sharing.slug is not none}

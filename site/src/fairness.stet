@@ -111,14 +111,16 @@ pub fn Fairness.words(self, draft: Draft) -> Text {
   }
 }
 
-// A verdict that took a while to reach, and so may be out of date.
-pub type Judgment { draft: Draft, fairness: Fairness }
+// A draft with its fairness, which took a while to work out. The maker may have moved on since.
+pub type JudgedDraft { draft: Draft, fairness: Fairness }
   claim @fairness == judge(@draft)
 
-pub fn Judgment.new(draft: Draft) -> Judgment { Judgment { draft, fairness: judge(draft) } }
+pub fn JudgedDraft.new(draft: Draft) -> JudgedDraft {
+  JudgedDraft { draft, fairness: judge(draft) }
+}
 
-// It's never passed off as the verdict on another draft.
-pub fn Judgment.of(self, draft: Draft) -> Fairness? {
+// It's never passed off as another draft's.
+pub fn JudgedDraft.fairness_of(self, draft: Draft) -> Fairness? {
   claim result == if draft == @draft { some(judge(draft)) } else { none }
 
   if draft == @draft { @fairness } else { none }

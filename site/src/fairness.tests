@@ -9,7 +9,7 @@ fn said_of(picture: Str, signs: Str = "") -> Text {
   judge(draft).words(draft)
 }
 
-test "the verdict is the first that applies" {
+test "a draft's fairness is the first that applies" {
   expect said_of("A#../#.../..../S...") == "Add a person."
   expect said_of("P#P#/.###/..#P/S..#") == "Bo at C1 can't reach the station."
   expect said_of("P.../..../..../S...") == "Add an awning."

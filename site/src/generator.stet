@@ -13,15 +13,15 @@ pub table Weather | title: Str   | side: Side | buildings: Int | signs: Int | ha
   cloudburst      | "Cloudburst" | 8          | 10             | 6          | true
 }
 
-const drafts = 8
+const candidate_count = 8
 const percent_covered = 45
 
 // The same weather and number always give the same district, so that a link can name one.
 export fn generate(weather: Weather, number: Int) -> District {
   var rng = random.stream(number, Int(weather))
   var candidates = List<District>()
-  for _ in 0..drafts { candidates.push(draft(weather, edit rng)) }
-  candidates.min_by(district => dullness(district)) else panic("there are no drafts")
+  for _ in 0..candidate_count { candidates.push(candidate(weather, edit rng)) }
+  candidates.min_by(district => dullness(district)) else panic("there are no candidates")
 }
 
 // The puzzle is about routes. So a good one has few clues, gives little away to counting alone,
@@ -32,7 +32,7 @@ fn dullness(district: District) -> Int {
   clues + given_away - left_undecided(district, [:counting, :routes]) / 2
 }
 
-fn draft(weather: Weather, edit rng: Rng) -> District {
+fn candidate(weather: Weather, edit rng: Rng) -> District {
   var district = street_plan(weather, edit rng)
   add_every_clue(edit district, arcades(district, edit rng))
   thin_signs(edit district, weather, edit rng)

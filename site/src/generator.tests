@@ -5,7 +5,7 @@ import ./sketch { district_from }
 
 test "every small district is a puzzle" (number: u32) {
   var rng = random.new(number)
-  expect Puzzle.of(draft(:drizzle, edit rng)) is not none
+  expect Puzzle.of(candidate(:drizzle, edit rng)) is not none
 }
 
 test "each weather gives a puzzle of its size, with people, and signs on only some streets" {
@@ -20,10 +20,10 @@ test "each weather gives a puzzle of its size, with people, and signs on only so
 }
 
 // The map has room for one sign on a street, and a nudge tells people apart by their names.
-test "a draft in any weather is a puzzle that the page can show" (weather: Weather, seed: u32) {
+test "any candidate is a puzzle that the page can show" (weather: Weather, seed: u32) {
   set_time_limit(120s)
   var rng = random.new(seed)
-  district = draft(weather, edit rng)
+  district = candidate(weather, edit rng)
   puzzle = Puzzle.of(district) else panic("it isn't a puzzle")
   expect Draft.of(district, puzzle.answer) is not none  // So it can be remixed.
   expect Set.of(district.signs.map(sign => sign.street)).size == district.signs.size

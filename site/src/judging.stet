@@ -1,16 +1,16 @@
-// Keeps the draft's verdict up to date.
+// Keeps the draft's fairness up to date.
 import worker
-import ./fairness { Fairness, Judgment, judge, plain_fault }
+import ./fairness { Fairness, JudgedDraft, judge, plain_fault }
 import ./maker
 import ./screen
 
 // A small draft is judged well within a frame. A large one would make painting stutter, so it goes
-// to a worker, and until that answers it has no verdict.
+// to a worker, and until that answers its fairness is none.
 pub live needs_worker = maker.draft.side > 6
-var judgment: Judgment? = none
+var judged: JudgedDraft? = none
 
 pub live fairness: Fairness? = if @needs_worker {
-  @judgment?.of(maker.draft) else plain_fault(maker.draft)
+  @judged?.fairness_of(maker.draft) else plain_fault(maker.draft)
 } else {
   judge(maker.draft)
 }
@@ -22,9 +22,9 @@ task judge_in_worker {
   restart on maker.draft
 
   drawn = maker.draft
-  from_worker = await worker.run(() => Judgment(drawn))
-  @judgment = from_worker else Judgment(drawn)
+  from_worker = await worker.run(() => JudgedDraft(drawn))
+  @judged = from_worker else JudgedDraft(drawn)
 }
 
 // For a draft that has been judged already, and so needn't wait.
-pub fn remember(judgment: Judgment) { @judgment = judgment }
+pub fn remember(judged: JudgedDraft) { @judged = judged }

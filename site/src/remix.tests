@@ -6,7 +6,7 @@ import ./generator { Weather }
 import ./levels { Level, lessons }
 import ./test_helpers/drafts { draft_from, fair_link, fair_picture, fair_signs, fair_words }
 import ./test_helpers/making {
-  click_signs, link, numbers, open_draft, picture, rings, signs, verdict,
+  click_signs, fairness_of, link, numbers, open_draft, picture, rings, signs,
 }
 import ./test_helpers/playing { click_cells, open_level, wait_for_map }
 import ./test_helpers/puzzles { first_puzzle }
@@ -43,7 +43,7 @@ test "Drizzle 1 is remixed, stripped of its signs and made fair again" with test
   saved = tab.stored(:unsent, progress_key)
   tab.click("Remix")
   expect tab.address() == "/?make" and picture(tab) == "AAA.P/.#PA./AAA.P/PPA.#/#P.SA"
-  expect signs(tab) == "1=3 C=3 D=1 E=1" and verdict(tab) == fair_words
+  expect signs(tab) == "1=3 C=3 D=1 E=1" and fairness_of(tab) == fair_words
 
   first_link = link(tab)
   click_signs(tab, "1 C D E E D C 1")
@@ -57,7 +57,7 @@ test "Drizzle 1 is remixed, stripped of its signs and made fair again" with test
     ("1=3 5=1 C=3 D=1", fair_words),
   ] {
     tab.click("Add a clue")
-    expect signs(tab) == added and verdict(tab) == said
+    expect signs(tab) == added and fairness_of(tab) == said
   }
 
   tab.back()
@@ -74,7 +74,7 @@ test "Drizzle 859, which has just one person, is solved and remixed" with test_t
   click_cells(tab, "B1 C1 E1 A2 B2 E2 B3 E3 A5 B5")
   expect tab.texts(css(".tally")) == ["1 person took 5 steps, 4 of them in the rain."]
   expect not remix_asks(tab)
-  expect picture(tab) == "#AA#A/AA..A/.A..A/P..../AA#.S" and verdict(tab) == fair_words
+  expect picture(tab) == "#AA#A/AA..A/.A..A/P..../AA#.S" and fairness_of(tab) == fair_words
   expect link(tab) == "home-xppxp-ppppp-ppppp-4pppp-ppxps-x3xx2-x41x3"
 }
 
@@ -89,7 +89,7 @@ test "Undo brings back the draft that a remix replaced, even one from another vi
   click_cells(tab, "B1 C1 D1 E2 E3 B4 E4 D5")
   expect remix_asks(tab)
   tab.click("Replace it")
-  expect verdict(tab) == fair_words and picture(tab).starts_with("PAAAP/")
+  expect fairness_of(tab) == fair_words and picture(tab).starts_with("PAAAP/")
 
   tab.click("Undo")
   for _ in 0..2 {

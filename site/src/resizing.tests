@@ -1,21 +1,21 @@
 import test_tabs { open_tab }
 import ./test_helpers/drafts { fair_link, fair_picture, fair_signs, fair_words }
-import ./test_helpers/making { draw, link, numbers, open_draft, picture, rings, signs, verdict }
+import ./test_helpers/making { draw, fairness_of, link, numbers, open_draft, picture, rings, signs }
 import ./test_helpers/playing { click_cells, open_level }
 
 with test_tabs
 
 test "a larger size adds open streets, and is judged afresh" {
   tab = open_draft(fair_picture, fair_signs)
-  expect verdict(tab) == fair_words and link(tab) == fair_link
+  expect fairness_of(tab) == fair_words and link(tab) == fair_link
   tab.click("5 × 5")
   expect picture(tab) == "...../.AAP./PP.A./##.A./SA..." and numbers(tab) == "2 4 3"
   expect signs(tab) == "5=1 B=2 C=1"
-  expect verdict(tab) == "19 cells can't be worked out." and link(tab) is none
+  expect fairness_of(tab) == "19 cells can't be worked out." and link(tab) is none
   tab.click("Add a clue")
   expect signs(tab) == "1=0 5=1 B=2 C=1"
   tab.click("Add a clue")
-  expect signs(tab) == "1=0 5=1 B=2 C=1 E=0" and verdict(tab) == fair_words
+  expect signs(tab) == "1=0 5=1 B=2 C=1 E=0" and fairness_of(tab) == fair_words
 }
 
 test "going larger and back gives the same draft and link, even after a reload" {
@@ -24,7 +24,7 @@ test "going larger and back gives the same draft and link, even after a reload" 
   tab.click("8 × 8")
   expect link(tab) is none
   expect picture(tab) == "......../".repeat(4) + ".AAP..../PP.A..../##.A..../SA......"
-  expect signs(tab) == "8=1 B=2 C=1" and verdict(tab) == "58 cells can't be worked out."
+  expect signs(tab) == "8=1 B=2 C=1" and fairness_of(tab) == "58 cells can't be worked out."
   tab.reload()
   tab.click("4 × 4")
   expect picture(tab) == fair_picture and signs(tab) == "4=1 B=2 C=1" and link(tab) == fair_link
@@ -52,7 +52,7 @@ test "what a smaller size takes off comes back by Undo, and not by going larger"
 test "a new street can let out someone who was walled in" {
   tab = open_tab("/?make")
   draw(tab, "P#../.#../#A../S...")
-  expect verdict(tab) == "Ada at A1 can't reach the station."
+  expect fairness_of(tab) == "Ada at A1 can't reach the station."
   tab.click("5 × 5")
   expect tab.is_visible("A2: Ada, number 7") and numbers(tab) == "7"
 }
@@ -62,7 +62,7 @@ test "a smaller size can wall someone in, and a row's sign stays with it" {
   expect tab.is_visible("A2: Ada, number 0")
   tab.click("4 × 4")
   expect picture(tab) == "P#A./##A./..A./SAA." and signs(tab) == "1=1 C=4"
-  expect verdict(tab) == "Ada at A1 can't reach the station." and numbers(tab) == "?"
+  expect fairness_of(tab) == "Ada at A1 can't reach the station." and numbers(tab) == "?"
 }
 
 test "a smaller size can take everyone off, and choosing it again does nothing" {
@@ -71,7 +71,7 @@ test "a smaller size can take everyone off, and choosing it again does nothing" 
   for _ in 0..2 {
     tab.click("4 × 4")
     expect picture(tab) == "..../.A../..../S..." and signs(tab) == "2=1"
-    expect verdict(tab) == "Add a person."
+    expect fairness_of(tab) == "Add a person."
   }
 
   tab.click("Undo")

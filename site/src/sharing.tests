@@ -1,6 +1,6 @@
 import test_tabs { css, open_tab }
 import ./test_helpers/drafts { fair_link, fair_picture, fair_signs }
-import ./test_helpers/making { draw, link, open_draft, picture, remark, signs, verdict }
+import ./test_helpers/making { draw, fairness_of, link, open_draft, picture, remark, signs }
 import ./test_helpers/playing { cell, click_cells, drawing }
 
 with test_tabs
@@ -21,7 +21,7 @@ test "a large draft's link goes at once when it's changed" {
   set_time_limit(120s)
   tab = open_tab("/?make")
   draw(tab, "P######/A######/A######/A######/A######/A######/S######")
-  expect verdict(tab).starts_with("Fair") and link(tab) is not none
+  expect fairness_of(tab).starts_with("Fair") and link(tab) is not none
   tab.press_in(cell("G1"), "o")
   expect link(tab) is none
 }

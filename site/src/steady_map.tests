@@ -1,7 +1,7 @@
 // In a small window the page scrolls, so what's in the panel could move the map under a finger.
 import random
 import test_tabs { css, open_tab }
-import ./test_helpers/making { draw, link, remark, verdict }
+import ./test_helpers/making { draw, fairness_of, link, remark }
 import ./test_helpers/playing { cell, click_cells, drawing, open_level }
 
 with test_tabs
@@ -42,7 +42,7 @@ test "no press or key moves the map, however far down the page is scrolled" {
   }
 }
 
-test "no verdict or remark moves the map or changes the panel's height, and each fits its box" {
+test "nothing that's said of a draft moves the map, changes the panel's height or overflows" {
   set_time_limit(120s)
   (width, height) = each((305, 640), (667, 375), (1280, 800))
   tab = open_tab("/?make")
@@ -50,10 +50,10 @@ test "no verdict or remark moves the map or changes the panel's height, and each
   draw(tab, "A#../A##./AAA./##S#")
   tab.focus(cell("A1"))
   before = tab.bounding_boxes(css(".cells, .panel"))
-  var seen = Set.of([verdict(tab)])
+  var seen = Set.of([fairness_of(tab)])
   for key in "p down b ctrl+z o down o right o right o".split(' ') {
     tab.press(key)
-    seen.add(verdict(tab))
+    seen.add(fairness_of(tab))
     expect tab.bounding_boxes(css(".cells, .panel")) == before
   }
 
@@ -61,7 +61,7 @@ test "no verdict or remark moves the map or changes the panel's height, and each
   tab.focus("Add a clue")
   after = tab.bounding_boxes(css(".cells, .panel"))
   tab.press("enter")
-  seen.add(verdict(tab))
+  seen.add(fairness_of(tab))
   expect seen.size >= 5 and link(tab) is not none and remark(tab) != ""
   expect tab.bounding_boxes(css(".cells, .panel")) == after
   expect tab.bounding_box(css(".report > div")).height < tab.bounding_box(css(".report")).height

@@ -1,4 +1,4 @@
-// The words in which a verdict's claims are put.
+// The words in which the claims about fairness are put.
 part of fairness
 
 spec fn is_walled_in(draft: Draft, cell: Int) -> Bool {

@@ -62,8 +62,8 @@ pub fn signs(tab: BrowserTab) -> Text {
   drawn.join(" ")
 }
 
-// This waits for a large draft to be judged.
-pub fn verdict(tab: BrowserTab) -> Text {
+// What's said of the draft's fairness. This waits for a large draft to be judged.
+pub fn fairness_of(tab: BrowserTab) -> Text {
   expect becomes_true(30s, () => not tab.is_visible("Checking…"))
   tab.texts(css(".verdict[role=status]")).join("")
 }
