@@ -4,12 +4,12 @@ import ./clue_search
 import ./draft { Plot }
 import ./judging
 import ./maker
-import ./panel { SidePanel }
 import ./person { Person }
 import ./remarks
 import ./scenery { Awning, Building, Cobbles, Puddle, Station }
 import ./sharing
-import ./toolbar { BrushButton, HistoryButtons }
+import ./side_panel { SidePanel }
+import ./tool_buttons { BrushButton, HistoryButtons }
 
 pub view DraftPanel() {
   <SidePanel>

@@ -1,7 +1,7 @@
 // The district as it stands: its cells, and the signs and initials round its edge.
 import ./clues { Outlook, read_sign, remark_on_sign }
 import ./district { District, Street }
-import ./geometry { cell_size, far_margin, margin, middle_of, move_to }
+import ./geometry { cell_size, far_margin, middle_of, move_to, move_to_sign }
 import ./marks { Mark }
 import ./names { street_initial, street_name }
 import ./person { Person }
@@ -63,15 +63,15 @@ view Initial(street: Street, x: Int, y: Int) {
 
 pub view Signs(outlook: Outlook) {
   for index in 0..outlook.district.side {
-    <StreetEnd outlook={outlook} street={:column(index)} x={middle_of(index)} y={-margin / 2}/>
+    <StreetEnd outlook={outlook} street={:column(index)}/>
   }
   for index in 0..outlook.district.side {
-    <StreetEnd outlook={outlook} street={:row(index)} x={-margin / 2} y={middle_of(index)}/>
+    <StreetEnd outlook={outlook} street={:row(index)}/>
   }
 }
 
 // A street's sign, if it has one.
-view StreetEnd(outlook: Outlook, street: Street, x: Int, y: Int) {
+view StreetEnd(outlook: Outlook, street: Street) {
   if outlook.district.signs.first_where(it => it.street == street) is some(sign) {
     reading = read_sign(outlook.district, outlook.marks, sign)
     counts = "{street_name(street)} has {sign.awnings.with_noun("awning", "awnings")}. You've marked {reading.low}."
@@ -83,7 +83,7 @@ view StreetEnd(outlook: Outlook, street: Street, x: Int, y: Int) {
       key={summary}
       class="sign"
       data-verdict={reading.verdict().name}
-      transform="translate({x} {y})"
+      transform={move_to_sign(street)}
       role="img"
       aria-label={summary}
       data-tip={summary}

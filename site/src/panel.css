@@ -1,5 +1,3 @@
-.panel { display: grid; align-content: start; gap: 1rem; padding-top: 2.5rem }
-
 h2 { margin: 0; font-size: 1.45rem; color: var(--cream) }
 p { margin: 0 }
 
@@ -8,7 +6,6 @@ p { margin: 0 }
 .lesson { padding-left: .9rem; border-left: 3px solid var(--marigold); color: var(--cream) }
 
 @media (max-width: 52rem) {
-  .panel { gap: .75rem; padding-top: 0 }
   hgroup { display: flex; flex-wrap: wrap; align-items: baseline; justify-content: space-between; gap: 0 .75rem }
   h2 { font-size: 1.1rem }
   .standing { font-size: .85rem }

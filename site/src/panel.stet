@@ -1,11 +1,11 @@
 // What's beside the board: the level's name, the tools and the advice.
-import page
 import ./game
 import ./levels { lessons }
 import ./marks { count_undecided }
 import ./nudge_card { NudgeButton, NudgeCard }
 import ./range_card { RangeCard }
 import ./screen
+import ./side_panel { SidePanel }
 import ./solved_card { SolvedCard }
 import ./toolbar { Toolbar }
 
@@ -26,20 +26,6 @@ pub view Panel() {
       none => <Advice/>
     }
   </SidePanel>
-}
-
-pub view SidePanel(children: view()) {
-  // A small window is scrolled down to read the panel. There the panel never shrinks, since that
-  // would slide the map under the player's finger.
-  var tallest = 0.0
-
-  task keep_height {
-    run while Window.matches_media("(max-width: 52rem), (max-height: 48rem)")
-
-    await page.watch_rect(".panel", box => @tallest = max(@tallest, box?.height else 0.0))
-  }
-
-  <section class="panel" style.min-height="{@tallest}px">children()</section>
 }
 
 fn standing() -> Text {

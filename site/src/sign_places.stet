@@ -1,6 +1,6 @@
 // The places round a draft's edge where signs can go, and the buttons that lie over them.
 import widgets/list_keys
-import ./geometry { margin, middle_of }
+import ./geometry { move_to_sign }
 import ./maker
 import ./map { Signboard }
 import ./names { street_name }
@@ -8,12 +8,7 @@ import ./names { street_name }
 pub view SignPlaces() {
   for place, has_sign in maker.draft.signs key place {
     sign = maker.draft.sign_at(place)
-    (x, y) = match sign.street {
-      :row(index) => (-margin / 2, middle_of(index))
-      :column(index) => (middle_of(index), -margin / 2)
-    }
-
-    <g class.sign={has_sign} data-place={place} transform="translate({x} {y})">
+    <g class.sign={has_sign} data-place={place} transform={move_to_sign(sign.street)}>
       if has_sign {
         <Signboard count={sign.awnings}/>
       } else {
